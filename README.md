@@ -1,0 +1,3 @@
+# Seeds in the Flask
+
+A territory contest between growing crystals, served over TCP to any line-by-line client.

@@ -1,0 +1,48 @@
+// The lines that a client can send.
+import ./grid { Coordinate, Spot }
+
+pub type Command = help | show(Query) | quit
+
+// A question that changes nothing, and that anyone may ask.
+pub type Query = probe(Spot)
+
+table Verb | arguments: Str | purpose: Str {
+  probe    | "X Y"          | "describe one square"
+  help     | ""             | "show this"
+  quit     | ""             | "leave"
+}
+
+fn Verb.usage(self) -> Text { "{@name} {@arguments}".trim() }
+
+pub fn help_lines() -> List<Text> {
+  Verb.all.map(verb => "{verb.usage().pad_end(26)}{verb.purpose}")
+}
+
+pub data BadCommand { hint: Text }
+
+pub fn parse(line: Str) -> Command {
+  lowered = line.lower_ascii()
+  words = lowered.words().list()
+  verb = Verb.from_name(words.first() else "")
+    else fail BadCommand { hint: "unknown command; try help" }
+  parse_words(words) else fail BadCommand { hint: "usage: {verb.usage()}" }
+}
+
+fn parse_words(words: [Str]) -> Command? {
+  match words {
+    ["help"] => :help
+    ["quit"] => :quit
+    else => :show(try parse_query(words))
+  }
+}
+
+fn parse_query(words: [Str]) -> Query? {
+  match words {
+    ["probe", x, y] => :probe(try parse_spot(x, y))
+    else => none
+  }
+}
+
+fn parse_spot(x: Str, y: Str) -> Spot? {
+  Spot { x: try Coordinate.of(try x.to_int()), y: try Coordinate.of(try y.to_int()) }
+}

@@ -1,0 +1,12 @@
+test "case and spacing don't matter" {
+  expect parse("  Probe  3\t4 ") == :show(:probe(Spot { x: 3, y: 4 }))
+}
+
+test "a command with the wrong arguments gets its usage" {
+  line = each("probe", "probe 1", "probe 1 2 3", "probe -1 2", "probe 1 1000", "probe x y")
+  expect parse(line) fails BadCommand { hint: "usage: probe X Y" }
+}
+
+test "any other line is unknown" {
+  expect parse(each("", "dance", "é")) fails BadCommand { hint: "unknown command; try help" }
+}

@@ -1,0 +1,30 @@
+// Seeds in the Flask: a territory contest between growing crystals, played over TCP.
+import cli
+import net
+import tasks
+import server/listener
+import ./game { Game, Shared }
+import ./grid { Grid, Length }
+import ./talk
+
+data Options is cli.Cli {
+  listen: net.Address,   // where players connect
+  width: Length = 360,   // the flask's width in squares
+  height: Length = 240,  // the flask's height in squares
+}
+
+// The exit code is 2 for a bad option, and 1 for any other failure.
+fn main() {
+  Options { listen: address, width, height } = cli.read<Options>("flask")
+  with Shared = game.share(Game(Grid { width, height })) {
+    has_listened = listener.serve(
+      address.host,
+      address.port,
+      talk.options,
+      port => Console.line("listening on {address.line_with_port(port)}"),
+      connection => talk.handle_connection(edit connection),
+      talk.send_goodbye,
+    )
+    if not has_listened { tasks.quit(1) }
+  }
+}
