@@ -1,12 +1,61 @@
 // The flask, and what happens in it during one tick.
+import ./grain { Grain }
 import ./grid { Grid, Spot }
-import ./square { Square }
+import ./square { Square, bath_temperature, latent_heat }
 
-pub type Flask { pub readonly grid: Grid, pub readonly squares: List<Square> }
+pub type Flask {
+  pub readonly grid: Grid,
+  pub readonly squares: List<Square>,
+  pub readonly tick: Size = 0,
+}
   claim @squares.size == @grid.area()
+  // Solidifying neither makes heat nor loses it.
+  claim total_heat(@squares) == @squares.size * (bath_temperature + latent_heat)
+
+spec fn total_heat(squares: [Square]) -> Int { squares.sum(square => square.heat()) }
+
+spec fn has_same_heat(a: [Square], b: [Square]) -> Bool {
+  a.size == b.size and every at in 0..a.size { a[at].heat() == b[at].heat() }
+}
+
+proof fn same_heat_adds_up(a: [Square], b: [Square]) {
+  require has_same_heat(a, b)
+  claim total_heat(a) == total_heat(b)
+
+  if a.size > 0 { same_heat_adds_up(a[..a.size - 1], b[..b.size - 1]) }
+}
 
 pub fn Flask.new(grid: Grid) -> Flask {
   Flask { grid, squares: List.filled(grid.area(), Square {}) }
 }
 
 pub fn Flask.at(self, spot: Spot) -> read Square { @squares[@grid.index(spot)] }
+
+pub type Landing = took | on_solid | too_warm | collided
+
+// What becomes of a seed at `spot`, when `seeds` are all that land in the next tick.
+pub fn Flask.landing(self, seeds: [Grain], spot: Spot) -> Landing {
+  square = @at(spot)
+  if square.is_solid() { return :on_solid }
+  if not square.can_freeze() { return :too_warm }
+  if seeds.count(seed => seed.origin == spot) > 1 { :collided } else { :took }
+}
+
+// The flask one tick later, in which `seeds` land.
+pub fn Flask.next(self, seeds: [Grain]) -> Flask {
+  var squares = @squares
+  @sow(edit squares, seeds)
+  proof same_heat_adds_up(squares, @squares)
+  Flask { grid: @grid, squares, tick: @tick + 1 }
+}
+
+fn Flask.sow(self, edit squares: List<Square>, seeds: [Grain]) {
+  proved require has_same_heat(squares, @squares)
+  claim has_same_heat(squares, @squares)
+
+  for seed in seeds {
+    if @landing(seeds, seed.origin) is :took {
+      squares[@grid.index(seed.origin)] = @at(seed.origin).frozen(seed, @tick + 1)
+    }
+  }
+}
