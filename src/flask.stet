@@ -1,6 +1,7 @@
 // The flask, and what happens in it during one tick.
 import ./grain { Grain }
-import ./grid { Grid, Spot }
+import ./grid { Grid, Side, Spot, adjoins }
+import ./growth
 import ./square { Square, bath_temperature, latent_heat }
 
 pub type Flask {
@@ -43,12 +44,41 @@ pub fn Flask.landing(self, seeds: [Grain], spot: Spot) -> Landing {
 
 // The flask one tick later, in which `seeds` land.
 pub fn Flask.next(self, seeds: [Grain]) -> Flask {
-  var squares = @squares
+  var squares = @grown()
   @sow(edit squares, seeds)
   proof same_heat_adds_up(squares, @squares)
   Flask { grid: @grid, squares, tick: @tick + 1 }
 }
 
+// Every square is worked out from the flask as the tick began, so the order of the squares can't
+// favor anyone.
+fn Flask.grown(self) -> List<Square> {
+  claim has_same_heat(result, @squares)
+
+  var squares = @squares
+  for at, square in @squares {
+    if square.is_solid() { continue }
+    spot = @grid.spot(at)
+    squares[at] = growth.grow_into(square, spot, @grains_around(spot), @tick + 1)
+  }
+
+  squares
+}
+
+fn Flask.grains_around(self, spot: Spot) -> [Grain?; 4] {
+  [
+    @grain_beside(spot, :north),
+    @grain_beside(spot, :east),
+    @grain_beside(spot, :south),
+    @grain_beside(spot, :west),
+  ]
+}
+
+fn Flask.grain_beside(self, spot: Spot, side: Side) -> Grain? {
+  @at(try @grid.neighbor(spot, side)).grain()
+}
+
+// A seed lands as the tick begins, so it beats any growth that arrives during the tick.
 fn Flask.sow(self, edit squares: List<Square>, seeds: [Grain]) {
   proved require has_same_heat(squares, @squares)
   claim has_same_heat(squares, @squares)

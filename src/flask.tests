@@ -28,3 +28,26 @@ test "seeds that land on one square together all bounce off" {
     == [:collided, :took, :collided]
   expect small_flask().next(seeds).at(spot(5, 6)).grain() is none
 }
+
+fn Flask.after(self, ticks: Int) -> Flask {
+  var flask = self
+  for _ in 0..ticks { flask = flask.next([]) }
+  flask
+}
+
+test "a seed spreads to the squares that share an edge with it" {
+  ann = seed(1, 5, 6)
+  flask = small_flask().next([ann]).after(3)
+  for (x, y) in [(5, 5), (6, 6), (5, 7), (4, 6)] { expect flask.at(spot(x, y)).grain() == ann }
+  expect flask.squares.count(square => square.is_solid()) == 5
+}
+
+test "growth doesn't wrap around the glass" {
+  flask = small_flask().next([seed(1, 23, 6)]).after(6)
+  for y in 0..16 { expect not flask.at(spot(0, y)).is_solid() }
+}
+
+test "a seed beats growth that arrives in the same tick" {
+  bob = seed(2, 6, 6)
+  expect small_flask().next([seed(1, 5, 6)]).after(2).next([bob]).at(bob.origin).grain() == bob
+}

@@ -24,3 +24,29 @@ pub fn Grid.index(self, spot: Spot) -> Size {
 
   spot.y * @width + spot.x
 }
+
+pub fn Grid.spot(self, at: Size) -> Spot {
+  require at < @area()
+  claim @has(result) and @index(result) == at
+
+  Spot { x: at % @width, y: at / @width }
+}
+
+pub table Side | dx: Int | dy: Int {
+  north        | 0       | -1
+  east         | 1       | 0
+  south        | 0       | 1
+  west         | -1      | 0
+}
+
+// Squares adjoin if they share an edge. A corner isn't enough.
+pub spec fn adjoins(a: Spot, b: Spot) -> Bool { (a.x - b.x).abs() + (a.y - b.y).abs() == 1 }
+
+// Returns none at the glass.
+pub fn Grid.neighbor(self, spot: Spot, side: Side) -> Spot? {
+  claim if result is some(other) { @has(other) and adjoins(spot, other) }
+
+  x = spot.x + side.dx
+  y = spot.y + side.dy
+  if 0 <= x < @width and 0 <= y < @height { Spot { x, y } } else { none }
+}

@@ -1,6 +1,6 @@
 // One square of the flask. Temperatures are in thousandths of a degree, and one unit of heat warms
 // one square by one unit of temperature.
-import ./grain { Grain }
+import ./grain { Grain, square_width }
 
 pub const degree = 1000
 pub const bath_temperature = 20 * degree
@@ -12,9 +12,13 @@ pub const latent_heat = 60 * degree
 // Solid stays solid until it has soaked up all the heat that melting it takes.
 pub const melting_point = freezing_point + latent_heat
 
-pub type Phase = liquid | solid(grain: Grain, since_tick: Int)
+// How far a neighbor has grown across a liquid square.
+pub type Progress = Int where 0 <= it < square_width
 
-pub data Square { temperature: Int = bath_temperature, phase: Phase = :liquid }
+// Liquid has a progress for each of its sides.
+pub type Phase = liquid([Progress; 4]) | solid(grain: Grain, since_tick: Int)
+
+pub data Square { temperature: Int = bath_temperature, phase: Phase = :liquid([0; 4]) }
 
 // All the heat in the square, including what liquid has yet to release.
 pub spec fn Square.heat(self) -> Int {

@@ -1,0 +1,92 @@
+// The race for one liquid square, among the crystals that adjoin it.
+import ./grain { Grain, Pace, square_width }
+import ./grid { Spot }
+import ./square { Progress, Square, bath_temperature, freezing_point }
+
+// One neighbor's growth across the square. It doesn't say whose it is, so the race can't depend on
+// that.
+data Front { progress: Progress = 0, pace: Pace = 0 }
+
+fn Front.arrives(self) -> Bool { @progress + @pace >= square_width }
+
+// Compares the time that each needs, which is distance over pace, with no rounding.
+fn Front.is_earlier_than(self, other: Front) -> Bool {
+  (square_width - @progress) * other.pace < (square_width - other.progress) * @pace
+}
+
+proof fn earlier_is_transitive(a: Front, b: Front, c: Front) {
+  claim if a.is_earlier_than(b) and b.is_earlier_than(c) { a.is_earlier_than(c) }
+}
+
+// The side whose growth gets across first, if any does in this tick. An exact tie goes to the
+// first of them clockwise from a side that turns with each tick.
+fn first_to_arrive(fronts: [Front; 4], tick: Size) -> Size? {
+  claim (result is none) == every front in fronts { not front.arrives() }
+  claim if result is some(side) {
+    side < 4
+      and fronts[side].arrives()
+      and every rival in fronts { not rival.is_earlier_than(fronts[side]) }
+  }
+
+  var first: Size? = none
+  for turn in 0..4 {
+    invariant if first is some(leader) { leader < 4 and fronts[leader].arrives() }
+    invariant every seen in 0..4 {
+      if (seen - tick).floor_mod(4) < turn and fronts[seen].arrives() {
+        first is some(leader) and not fronts[seen].is_earlier_than(fronts[leader])
+      }
+    }
+
+    side = (tick + turn) % 4
+    if not fronts[side].arrives() { continue }
+    if first is some(leader) and not fronts[side].is_earlier_than(fronts[leader]) { continue }
+    prove every rival in fronts {
+      if first is some(leader) and rival.is_earlier_than(fronts[side]) {
+        rival.is_earlier_than(fronts[leader])
+      }
+    } by {
+      if first is some(leader) { earlier_is_transitive(rival, fronts[side], fronts[leader]) }
+    }
+
+    first = side
+  }
+
+  first
+}
+
+// Growth slows as the liquid warms, and stalls at the freezing point.
+fn slowed(pace: Pace, temperature: Int) -> Pace {
+  claim if temperature >= freezing_point { result == 0 }
+
+  if temperature >= freezing_point { return 0 }
+  pace * (freezing_point - temperature) / (freezing_point - bath_temperature)
+}
+
+// The square at `spot` after one tick of growth from the grains on its four sides.
+pub fn grow_into(square: Square, spot: Spot, around: [Grain?; 4], tick: Size) -> Square {
+  claim result.heat() == square.heat()
+  claim if square.is_solid() { result == square }
+  claim if not square.is_solid() and result.is_solid() {
+    square.can_freeze() and any side in 0..4 { around[side] == result.grain() }
+  }
+
+  :liquid(progress) = square.phase else return square
+
+  // Where a neighbor has melted, its progress is lost.
+  var fronts = [Front {}; 4]
+  for side in 0..4 {
+    grain = around[side] else continue
+    fronts[side] = Front {
+      progress: progress[side],
+      pace: slowed(grain.pace_into(spot), square.temperature),
+    }
+  }
+
+  if first_to_arrive(fronts, tick) is some(side) {
+    return square.frozen(around[side] else panic("only a grain has a pace"), tick)
+  }
+
+  var advanced: [Progress; 4] = [0; 4]
+  for side, front in fronts { advanced[side] = front.progress + front.pace }
+  Square { ..square, phase: :liquid(advanced) }
+}
