@@ -2,18 +2,18 @@
 import ./grain { Grain }
 import ./grid { Grid, Side, Spot, adjoins }
 import ./growth
+import ./heat { total_heat }
 import ./square { Square, bath_temperature, latent_heat }
 
 pub type Flask {
   pub readonly grid: Grid,
   pub readonly squares: List<Square>,
   pub readonly tick: Size = 0,
+  pub readonly heat_to_bath: Int = 0,
 }
   claim @squares.size == @grid.area()
-  // Solidifying neither makes heat nor loses it.
-  claim total_heat(@squares) == @squares.size * (bath_temperature + latent_heat)
-
-spec fn total_heat(squares: [Square]) -> Int { squares.sum(square => square.heat()) }
+  // No heat comes or goes, except by the bath.
+  claim total_heat(@squares) == @squares.size * (bath_temperature + latent_heat) - @heat_to_bath
 
 spec fn has_same_heat(a: [Square], b: [Square]) -> Bool {
   a.size == b.size and every at in 0..a.size { a[at].heat() == b[at].heat() }
@@ -47,7 +47,9 @@ pub fn Flask.next(self, seeds: [Grain]) -> Flask {
   var squares = @grown()
   @sow(edit squares, seeds)
   proof same_heat_adds_up(squares, @squares)
-  Flask { grid: @grid, squares, tick: @tick + 1 }
+  heat.conduct(@grid, edit squares)
+  to_bath = heat.cool(edit squares)
+  Flask { grid: @grid, squares, tick: @tick + 1, heat_to_bath: @heat_to_bath + to_bath }
 }
 
 // Every square is worked out from the flask as the tick began, so the order of the squares can't

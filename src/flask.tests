@@ -37,7 +37,7 @@ fn Flask.after(self, ticks: Int) -> Flask {
 
 test "a seed spreads to the squares that share an edge with it" {
   ann = seed(1, 5, 6)
-  flask = small_flask().next([ann]).after(3)
+  flask = small_flask().next([ann]).after(4)
   for (x, y) in [(5, 5), (6, 6), (5, 7), (4, 6)] { expect flask.at(spot(x, y)).grain() == ann }
   expect flask.squares.count(square => square.is_solid()) == 5
 }
@@ -49,5 +49,53 @@ test "growth doesn't wrap around the glass" {
 
 test "a seed beats growth that arrives in the same tick" {
   bob = seed(2, 6, 6)
-  expect small_flask().next([seed(1, 5, 6)]).after(2).next([bob]).at(bob.origin).grain() == bob
+  flask = small_flask().next([seed(1, 5, 6)]).after(3)
+  expect flask.next([]).at(bob.origin).grain()?.owner == 1
+  expect flask.next([bob]).at(bob.origin).grain() == bob
+}
+
+// How far from the middle a lone grain gets.
+fn reach(angle: Angle, ticks: Int) -> F64 {
+  flask = Flask(Grid { width: 61, height: 61 }).next([seed(1, 30, 30, angle)]).after(ticks)
+  var farthest = 0
+  for at, square in flask.squares {
+    Spot { x, y } = flask.grid.spot(at)
+    if square.is_solid() { farthest = max(farthest, (x - 30).pow(2) + (y - 30).pow(2)) }
+  }
+
+  F64(farthest).sqrt()
+}
+
+// Tips stall and split at different moments, which accounts for the spread.
+test "arms reach 15 to 20 squares in 100 ticks, at any angle" {
+  expect 15.0 <= reach(each(0, 10, 22, 33, 45, 70), 100).round() <= 20.0
+}
+
+test "orientation decides who gets the ground between two seeds" {
+  (ann_angle, bob_angle, winner) = each((0, 45, 1), (45, 0, 2))
+  seeds = [seed(1, 2, 8, ann_angle), seed(2, 20, 8, bob_angle)]
+  expect small_flask().next(seeds).after(80).at(spot(11, 8)).grain()?.owner == winner
+}
+
+test "a crowd of seeds stalls in its own heat, and goes on once that has gone" {
+  var seeds = List<Grain>()
+  for x in 0..24 by 2 {
+    for y in 0..16 { seeds.push(seed(1, x, y)) }
+  }
+
+  stalled = small_flask().next(seeds).after(10)
+  expect stalled.at(spot(11, 8)).temperature > 48_000
+  expect not stalled.at(spot(11, 8)).is_solid()
+  expect stalled.after(300).squares.all(square => square.is_solid())
+}
+
+test "a rival's heat holds back a tip that it never touches" {
+  ann = seed(1, 2, 8)
+  var crowd: List<Grain> = [ann]
+  for x in 6..20 {
+    for y in [2, 3, 4, 5, 11, 12, 13, 14] { crowd.push(seed(2, x, y)) }
+  }
+
+  expect small_flask().next([ann]).after(45).at(spot(11, 8)).grain() == ann
+  expect small_flask().next(crowd).after(45).at(spot(11, 8)).grain() is none
 }
