@@ -1,4 +1,5 @@
 // The flask, and what happens in it during one tick.
+import ./burner { Flame }
 import ./grain { Grain }
 import ./grid { Grid, Side, Spot, adjoins }
 import ./growth
@@ -9,11 +10,13 @@ pub type Flask {
   pub readonly grid: Grid,
   pub readonly squares: List<Square>,
   pub readonly tick: Size = 0,
+  pub readonly heat_from_burner: Int = 0,
   pub readonly heat_to_bath: Int = 0,
 }
   claim @squares.size == @grid.area()
-  // No heat comes or goes, except by the bath.
-  claim total_heat(@squares) == @squares.size * (bath_temperature + latent_heat) - @heat_to_bath
+  // No heat comes or goes, except by the burner and the bath.
+  claim total_heat(@squares)
+    == @squares.size * (bath_temperature + latent_heat) + @heat_from_burner - @heat_to_bath
 
 spec fn has_same_heat(a: [Square], b: [Square]) -> Bool {
   a.size == b.size and every at in 0..a.size { a[at].heat() == b[at].heat() }
@@ -42,20 +45,60 @@ pub fn Flask.landing(self, seeds: [Grain], spot: Spot) -> Landing {
   if seeds.count(seed => seed.origin == spot) > 1 { :collided } else { :took }
 }
 
+spec fn Flask.is_sown(self, seeds: [Grain], at: Int, grain: Grain) -> Bool {
+  seeds.has(grain) and @grid.has(grain.origin) and @grid.index(grain.origin) == at
+}
+
+spec fn Flask.is_beside(self, spot: Spot, grain: Grain) -> Bool {
+  any side: Side {
+    @grid.neighbor(spot, side) is some(other)
+      and adjoins(spot, other)
+      and @at(other).grain() == grain
+  }
+}
+
 // The flask one tick later, in which `seeds` land.
-pub fn Flask.next(self, seeds: [Grain]) -> Flask {
+pub fn Flask.next(self, seeds: [Grain], flame: Flame) -> Flask {
+  // Solid keeps its grain, and so its owner, unless the flame melts it.
+  claim every at, square in @squares {
+    if square.is_solid() {
+      result.squares[at].grain() == square.grain()
+        or (result.squares[at].grain() is none and flame.covers(@grid.spot(at)))
+    }
+  }
+
+  // New solid was cool liquid, and either a seed landed on it or its grain adjoined it.
+  claim every at, square in @squares {
+    if not square.is_solid() and result.squares[at].grain() is some(grain) {
+      square.can_freeze() and (@is_sown(seeds, at, grain) or @is_beside(@grid.spot(at), grain))
+    }
+  }
+
   var squares = @grown()
   @sow(edit squares, seeds)
   proof same_heat_adds_up(squares, @squares)
   heat.conduct(@grid, edit squares)
   to_bath = heat.cool(edit squares)
-  Flask { grid: @grid, squares, tick: @tick + 1, heat_to_bath: @heat_to_bath + to_bath }
+  from_burner = burn(@grid, edit squares, flame)
+  Flask {
+    grid: @grid,
+    squares,
+    tick: @tick + 1,
+    heat_from_burner: @heat_from_burner + from_burner,
+    heat_to_bath: @heat_to_bath + to_bath,
+  }
 }
 
 // Every square is worked out from the flask as the tick began, so the order of the squares can't
 // favor anyone.
 fn Flask.grown(self) -> List<Square> {
   claim has_same_heat(result, @squares)
+  claim every at, square in @squares {
+    result[at].grain() == square.grain()
+      or (square.can_freeze()
+        and result[at].grain() is some(grain)
+        and @is_beside(@grid.spot(at), grain))
+  }
 
   var squares = @squares
   for at, square in @squares {
@@ -84,10 +127,37 @@ fn Flask.grain_beside(self, spot: Spot, side: Side) -> Grain? {
 fn Flask.sow(self, edit squares: List<Square>, seeds: [Grain]) {
   proved require has_same_heat(squares, @squares)
   claim has_same_heat(squares, @squares)
+  claim every at, square in @squares {
+    squares[at] == (old squares)[at]
+      or (square.can_freeze() and squares[at].grain() is some(grain) and @is_sown(seeds, at, grain))
+  }
 
   for seed in seeds {
     if @landing(seeds, seed.origin) is :took {
       squares[@grid.index(seed.origin)] = @at(seed.origin).frozen(seed, @tick + 1)
     }
   }
+}
+
+// Returns the heat that the flame gave. Nothing melts outside the flame, since solidifying leaves a
+// square under the melting point, and conduction only evens temperatures out.
+fn burn(grid: Grid, edit squares: List<Square>, flame: Flame) -> Int {
+  claim squares.size == (old squares).size
+  claim total_heat(squares) == total_heat(old squares) + result
+  claim every at, square in old squares {
+    squares[at].grain() == square.grain()
+      or (squares[at].grain() is none and flame.covers(grid.spot(at)))
+  }
+
+  var total = 0
+  for at in 0..squares.size {
+    invariant total_heat(squares) == total_heat(old squares) + total
+
+    if not flame.covers(grid.spot(at)) { continue }
+    (square, given) = burner.heated(squares[at])
+    squares[at] = square
+    total += given
+  }
+
+  total
 }

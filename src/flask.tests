@@ -9,54 +9,58 @@ fn seed(owner: Int, x: Coordinate, y: Coordinate, angle: Angle = 0) -> Grain {
 
 fn small_flask() -> Flask { Flask(Grid { width: 24, height: 16 }) }
 
+const far_flame: Flame = Flame { center: Spot { x: 999, y: 999 }, radius: 1 }
+
+fn Flask.sown(self, seeds: [Grain]) -> Flask { @next(seeds, far_flame) }
+
 test "a seed takes in cool liquid, and nowhere else" {
   ann = seed(1, 5, 6)
   expect small_flask().landing([ann], ann.origin) == :took
 
-  flask = small_flask().next([ann])
+  flask = small_flask().sown([ann])
   expect flask.at(ann.origin).grain() == ann
   expect flask.squares.count(square => square.is_solid()) == 1
 
   bob = seed(2, 5, 6)
   expect flask.landing([bob], bob.origin) == :on_solid
-  expect flask.next([bob]).at(bob.origin).grain() == ann
+  expect flask.sown([bob]).at(bob.origin).grain() == ann
 }
 
 test "seeds that land on one square together all bounce off" {
   seeds = [seed(1, 5, 6), seed(2, 9, 9), seed(3, 5, 6)]
   expect seeds.map(each_seed => small_flask().landing(seeds, each_seed.origin))
     == [:collided, :took, :collided]
-  expect small_flask().next(seeds).at(spot(5, 6)).grain() is none
+  expect small_flask().sown(seeds).at(spot(5, 6)).grain() is none
 }
 
 fn Flask.after(self, ticks: Int) -> Flask {
   var flask = self
-  for _ in 0..ticks { flask = flask.next([]) }
+  for _ in 0..ticks { flask = flask.sown([]) }
   flask
 }
 
 test "a seed spreads to the squares that share an edge with it" {
   ann = seed(1, 5, 6)
-  flask = small_flask().next([ann]).after(4)
+  flask = small_flask().sown([ann]).after(4)
   for (x, y) in [(5, 5), (6, 6), (5, 7), (4, 6)] { expect flask.at(spot(x, y)).grain() == ann }
   expect flask.squares.count(square => square.is_solid()) == 5
 }
 
 test "growth doesn't wrap around the glass" {
-  flask = small_flask().next([seed(1, 23, 6)]).after(6)
+  flask = small_flask().sown([seed(1, 23, 6)]).after(6)
   for y in 0..16 { expect not flask.at(spot(0, y)).is_solid() }
 }
 
 test "a seed beats growth that arrives in the same tick" {
   bob = seed(2, 6, 6)
-  flask = small_flask().next([seed(1, 5, 6)]).after(3)
-  expect flask.next([]).at(bob.origin).grain()?.owner == 1
-  expect flask.next([bob]).at(bob.origin).grain() == bob
+  flask = small_flask().sown([seed(1, 5, 6)]).after(3)
+  expect flask.sown([]).at(bob.origin).grain()?.owner == 1
+  expect flask.sown([bob]).at(bob.origin).grain() == bob
 }
 
 // How far from the middle a lone grain gets.
 fn reach(angle: Angle, ticks: Int) -> F64 {
-  flask = Flask(Grid { width: 61, height: 61 }).next([seed(1, 30, 30, angle)]).after(ticks)
+  flask = Flask(Grid { width: 61, height: 61 }).sown([seed(1, 30, 30, angle)]).after(ticks)
   var farthest = 0
   for at, square in flask.squares {
     Spot { x, y } = flask.grid.spot(at)
@@ -74,7 +78,7 @@ test "arms reach 15 to 20 squares in 100 ticks, at any angle" {
 test "orientation decides who gets the ground between two seeds" {
   (ann_angle, bob_angle, winner) = each((0, 45, 1), (45, 0, 2))
   seeds = [seed(1, 2, 8, ann_angle), seed(2, 20, 8, bob_angle)]
-  expect small_flask().next(seeds).after(80).at(spot(11, 8)).grain()?.owner == winner
+  expect small_flask().sown(seeds).after(80).at(spot(11, 8)).grain()?.owner == winner
 }
 
 test "a crowd of seeds stalls in its own heat, and goes on once that has gone" {
@@ -83,7 +87,7 @@ test "a crowd of seeds stalls in its own heat, and goes on once that has gone" {
     for y in 0..16 { seeds.push(seed(1, x, y)) }
   }
 
-  stalled = small_flask().next(seeds).after(10)
+  stalled = small_flask().sown(seeds).after(10)
   expect stalled.at(spot(11, 8)).temperature > 48_000
   expect not stalled.at(spot(11, 8)).is_solid()
   expect stalled.after(300).squares.all(square => square.is_solid())
@@ -96,6 +100,22 @@ test "a rival's heat holds back a tip that it never touches" {
     for y in [2, 3, 4, 5, 11, 12, 13, 14] { crowd.push(seed(2, x, y)) }
   }
 
-  expect small_flask().next([ann]).after(45).at(spot(11, 8)).grain() == ann
-  expect small_flask().next(crowd).after(45).at(spot(11, 8)).grain() is none
+  expect small_flask().sown([ann]).after(45).at(spot(11, 8)).grain() == ann
+  expect small_flask().sown(crowd).after(45).at(spot(11, 8)).grain() is none
+}
+
+test "the flame clears all the ground under it, which a rival can seed once it has cooled" {
+  var flask = small_flask().sown([seed(1, 12, 8)]).after(900)
+  expect flask.squares.all(square => square.is_solid())
+
+  flame = Flame { center: spot(12, 8), radius: 6 }
+  for _ in 0..12 { flask = flask.next([], flame) }
+  for at, square in flask.squares {
+    expect square.is_solid() == not flame.covers(flask.grid.spot(at))
+  }
+
+  bob = seed(2, 12, 8)
+  expect flask.landing([bob], bob.origin) == :too_warm
+  expect flask.sown([bob]).at(bob.origin).grain() is none
+  expect flask.after(90).sown([bob]).at(bob.origin).grain() == bob
 }
