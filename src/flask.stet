@@ -42,8 +42,10 @@ pub fn Flask.landing(self, seeds: [Grain], spot: Spot) -> Landing {
   square = @at(spot)
   if square.is_solid() { return :on_solid }
   if not square.can_freeze() { return :too_warm }
-  if seeds.count(seed => seed.origin == spot) > 1 { :collided } else { :took }
+  if count_at(seeds, spot) > 1 { :collided } else { :took }
 }
+
+fn count_at(seeds: [Grain], spot: Spot) -> Size { seeds.count(seed => seed.origin == spot) }
 
 spec fn Flask.is_sown(self, seeds: [Grain], at: Int, grain: Grain) -> Bool {
   seeds.has(grain) and @grid.has(grain.origin) and @grid.index(grain.origin) == at
@@ -74,8 +76,35 @@ pub fn Flask.next(self, seeds: [Grain], flame: Flame) -> Flask {
     }
   }
 
-  var squares = @grown()
-  @sow(edit squares, seeds)
+  @settled(@solidified(seeds), flame)
+}
+
+// It makes no difference in what order the seeds of one tick were dropped.
+pub proof fn order_is_ignored(flask: Flask, a: [Grain], b: [Grain], flame: Flame) {
+  require is_permutation(a, b)
+  claim if flask.next(a, flame) returns one {
+    if flask.next(b, flame) returns other { identical(one, other) }
+  }
+
+  same_seeds_take(flask, a, b)
+}
+
+proof fn same_seeds_take(flask: Flask, a: [Grain], b: [Grain]) {
+  require is_permutation(a, b)
+  claim if flask.solidified(a) returns one {
+    if flask.solidified(b) returns other { identical(one, other) }
+  }
+
+  prove every seed in a { b.has(seed) }
+  prove every seed in b { a.has(seed) }
+  prove every seed in a { count_at(a, seed.origin) == count_at(b, seed.origin) }
+}
+
+// The second half of a tick, in which heat moves and the flame melts.
+fn Flask.settled(self, take solidified: List<Square>, flame: Flame) -> Flask {
+  proved require has_same_heat(solidified, @squares)
+
+  var squares = solidified
   proof same_heat_adds_up(squares, @squares)
   heat.conduct(@grid, edit squares)
   to_bath = heat.cool(edit squares)
@@ -87,6 +116,42 @@ pub fn Flask.next(self, seeds: [Grain], flame: Flame) -> Flask {
     heat_from_burner: @heat_from_burner + from_burner,
     heat_to_bath: @heat_to_bath + to_bath,
   }
+}
+
+// The first half of a tick, in which crystals grow and seeds land. A seed lands as the tick begins,
+// so it beats any growth that arrives during the tick.
+fn Flask.solidified(self, seeds: [Grain]) -> List<Square> {
+  claim has_same_heat(result, @squares)
+  claim every seed in seeds {
+    if @takes(seeds, seed) { result[@grid.index(seed.origin)] == @seeded(seed) }
+  }
+
+  claim every at, square in @squares {
+    result[at].grain() == square.grain()
+      or (square.can_freeze()
+        and result[at].grain() is some(grain)
+        and (@is_sown(seeds, at, grain) or @is_beside(@grid.spot(at), grain)))
+  }
+
+  claim every at in 0..result.size {
+    result[at] == @grown()[at]
+      or any seed in seeds { @takes(seeds, seed) and @grid.index(seed.origin) == at }
+  }
+
+  var squares = @grown()
+  for seed in seeds {
+    if @takes(seeds, seed) { squares[@grid.index(seed.origin)] = @seeded(seed) }
+  }
+
+  squares
+}
+
+fn Flask.takes(self, seeds: [Grain], seed: Grain) -> Bool { @landing(seeds, seed.origin) is :took }
+
+fn Flask.seeded(self, seed: Grain) -> Square {
+  require @at(seed.origin).can_freeze()
+
+  @at(seed.origin).frozen(seed, @tick + 1)
 }
 
 // Every square is worked out from the flask as the tick began, so the order of the squares can't
@@ -121,22 +186,6 @@ fn Flask.grains_around(self, spot: Spot) -> [Grain?; 4] {
 
 fn Flask.grain_beside(self, spot: Spot, side: Side) -> Grain? {
   @at(try @grid.neighbor(spot, side)).grain()
-}
-
-// A seed lands as the tick begins, so it beats any growth that arrives during the tick.
-fn Flask.sow(self, edit squares: List<Square>, seeds: [Grain]) {
-  proved require has_same_heat(squares, @squares)
-  claim has_same_heat(squares, @squares)
-  claim every at, square in @squares {
-    squares[at] == (old squares)[at]
-      or (square.can_freeze() and squares[at].grain() is some(grain) and @is_sown(seeds, at, grain))
-  }
-
-  for seed in seeds {
-    if @landing(seeds, seed.origin) is :took {
-      squares[@grid.index(seed.origin)] = @at(seed.origin).frozen(seed, @tick + 1)
-    }
-  }
 }
 
 // Returns the heat that the flame gave. Nothing melts outside the flame, since solidifying leaves a

@@ -119,3 +119,83 @@ test "the flame clears all the ground under it, which a rival can seed once it h
   expect flask.sown([bob]).at(bob.origin).grain() is none
   expect flask.after(90).sown([bob]).at(bob.origin).grain() == bob
 }
+
+// Few owners and a small patch, so that seeds collide and grains meet.
+type Near = Int where 0 <= it < 8
+type Owner = Int where 0 <= it < 3
+type Ticks = Int where 1 <= it <= 12
+data Toss { owner: Owner, x: Near, y: Near, angle: Angle }
+data Turn { tosses: List<Toss>, flame: (Near, Near)?, ticks: Ticks }
+
+fn Turn.seeds(self) -> List<Grain> {
+  @tosses.map(toss => seed(toss.owner, toss.x, toss.y, toss.angle))
+}
+
+fn Turn.burner(self) -> Flame {
+  (x, y) = @flame else return far_flame
+  Flame { center: spot(x, y), radius: 3 }
+}
+
+// Each neighbor that gets across a liquid square in the next tick, and when, as a part of the tick.
+fn arrivals(flask: Flask, x: Coordinate, y: Coordinate) -> List<(Grain, F64)> {
+  square = flask.at(spot(x, y))
+  var found = List<(Grain, F64)>()
+  :liquid(progress) = square.phase else return found
+  for side, (from_x, from_y) in [(x, y - 1), (x + 1, y), (x, y + 1), (x - 1, y)] {
+    if not (0 <= from_x < 16 and 0 <= from_y < 16) { continue }
+    grain = flask.at(spot(from_x, from_y)).grain() else continue
+    pace = grain.pace_into(spot(x, y)) * (50_000 - square.temperature) / 30_000
+    left = 10_000 - progress[side]
+    if pace >= left { found.push((grain, F64(left) / F64(pace))) }
+  }
+
+  found
+}
+
+fn expect_fair_tick(before: Flask, seeds: [Grain], after: Flask) {
+  for at, square in after.squares {
+    // If it could be hotter, there would be solid outside the flame that ought to melt.
+    expect 20_000 <= square.temperature < 110_000
+
+    here = spot(at % 16, at / 16)
+    was = before.squares[at]
+    if was.is_solid() { continue }
+    landed = seeds.filter(each_seed => each_seed.origin == here)
+    racers = arrivals(before, here.x, here.y)
+    if landed.size == 1 and was.temperature < 50_000 {
+      expect square.grain() == landed[0]
+    } else if racers.min_by(racer => racer.1) is some((_, earliest)) {
+      expect racers.any(racer => racer.0 == square.grain() and racer.1 == earliest)
+    } else {
+      expect not square.is_solid()
+    }
+  }
+}
+
+test "in any history, each square goes to its lone seed or its earliest growth" (turns: [Turn]) {
+  var flask = Flask(Grid { width: 16, height: 16 })
+  for turn in turns.first_items(12) {
+    for tick in 0..turn.ticks {
+      seeds = if tick == 0 { turn.seeds() } else { [] }
+      after = flask.next(seeds, turn.burner())
+
+      // The flame may melt a square in the tick that it froze, so the race is judged without it.
+      expect_fair_tick(flask, seeds, flask.sown(seeds))
+      expect after.squares.all(square => 20_000 <= square.temperature < 110_000)
+      flask = after
+    }
+  }
+}
+
+// Players are numbered in the order that they join.
+test "numbering the players the other way changes nobody's ground" (turns: [Turn]) {
+  var one = Flask(Grid { width: 16, height: 16 }), other = one
+  for turn in turns.first_items(12) {
+    one = one.next(turn.seeds(), turn.burner()).after(turn.ticks)
+    renumbered = turn.seeds().reversed().map(grain => Grain { ..grain, owner: -grain.owner })
+    other = other.next(renumbered, turn.burner()).after(turn.ticks)
+  }
+
+  expect one.squares.map(square => square.grain()?.owner)
+    == other.squares.map(square => square.grain().map(grain => -grain.owner))
+}
