@@ -50,3 +50,7 @@ pub fn Grid.neighbor(self, spot: Spot, side: Side) -> Spot? {
   y = spot.y + side.dy
   if 0 <= x < @width and 0 <= y < @height { Spot { x, y } } else { none }
 }
+
+pub fn Grid.touches_glass(self, spot: Spot) -> Bool {
+  spot.x == 0 or spot.y == 0 or spot.x == @width - 1 or spot.y == @height - 1
+}

@@ -1,0 +1,85 @@
+import random
+import ./burner { Flame }
+import ./grid { Grid }
+
+const small: Grid = Grid { width: 16, height: 16 }
+const far_flame: Flame = Flame { center: Spot { x: 999, y: 999 }, radius: 1 }
+
+// Lands a seed for each digit, which is its owner.
+fn drawn(rows: [Str]) -> Flask {
+  var seeds = List<Grain>()
+  for y, row in rows {
+    for x, mark in row.bytes {
+      owner = mark.to_digit(10) else continue
+      seeds.push(Grain { owner, origin: Spot { x, y }, angle: 0 })
+    }
+  }
+
+  Flask(small).next(seeds, far_flame)
+}
+
+test "a pool counts for the player who surrounds it, even with gaps at the corners" {
+  survey = Survey(drawn([
+    ".11....22.",
+    "1..1..2..1",
+    ".11...2..2",
+    ".......22.",
+  ]))
+
+  expect survey.pools == [
+    Body { start: Spot { x: 7, y: 1 }, area: 4, is_trapped: true, holder: none },
+    Body { start: Spot { x: 1, y: 1 }, area: 2, is_trapped: true, holder: 1 },
+  ]
+  expect survey.territory(1) == 7 + 2
+  expect survey.territory(2) == 7
+  expect survey.territory(3) == 0
+}
+
+test "liquid that touches the glass isn't trapped" {
+  survey = Survey(drawn(["..1", "11."]))
+  expect survey.pools.is_empty()
+  expect survey.territory(1) == 3
+}
+
+test "a rival's seed in a pool spoils it" {
+  survey = Survey(drawn([".111.", "1.2.1", "1...1", ".111."]))
+  expect survey.pools.map(pool => (pool.area, pool.holder)) == [(5, none)]
+}
+
+test "grains are listed by area" {
+  early = Grain { owner: 1, origin: Spot { x: 9, y: 9 }, angle: 0 }
+  late = Grain { owner: 1, origin: Spot { x: 1, y: 1 }, angle: 0 }
+  var flask = Flask(small).next([early], far_flame)
+  for _ in 0..3 { flask = flask.next([], far_flame) }
+  expect Survey(flask.next([late], far_flame)).grains
+    == [GrainArea { grain: early, area: 5 }, GrainArea { grain: late, area: 1 }]
+}
+
+// The marks that can be reached from a square through liquid, with '#' for the glass.
+fn reachable_marks(rows: [Str], x: Int, y: Int, edit seen: Set<(Int, Int)>) -> Set<u8> {
+  if not (0 <= x < 16 and 0 <= y < 16) { return Set.of([u8('#')]) }
+  if rows[y][x] != '.' { return Set.of([rows[y][x]]) }
+  var marks = Set<u8>()
+  if not seen.add((x, y)) { return marks }
+  for (to_x, to_y) in [(x - 1, y), (x + 1, y), (x, y - 1), (x, y + 1)] {
+    marks.add_all(reachable_marks(rows, to_x, to_y, edit seen))
+  }
+
+  marks
+}
+
+test "territory agrees with a search from every square" (luck: u32) {
+  var rng = random.new(luck)
+  rows = List.filled_by(16, _ => {
+    List.filled_by(16, _ => ".....1111112".bytes[rng.below(12)]).utf8_lossy()
+  })
+
+  var expected = Map<PlayerId, Int>()
+  for at in 0..256 {
+    var seen = Set<(Int, Int)>()
+    marks = reachable_marks(rows.map(row => row[..]), at % 16, at / 16, edit seen)
+    if marks.keys() is [mark] and mark.to_digit(10) is some(owner) { expected.increment(owner) }
+  }
+
+  expect Survey(drawn(rows.map(row => row[..]))).territories == expected
+}
