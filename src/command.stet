@@ -1,12 +1,15 @@
 // The lines that a client can send.
 import ./grid { Coordinate, Spot }
+import ./roster { Name }
 
-pub type Command = help | show(Query) | quit
+pub type Command = join(Name) | resume(name: Text, key: Text) | help | show(Query) | quit
 
 // A question that changes nothing, and that anyone may ask.
 pub type Query = probe(Spot)
 
 table Verb | arguments: Str | purpose: Str {
+  join     | "NAME"         | "play under a new name: a letter, then up to 15 of a-z 0-9 _"
+  resume   | "NAME KEY"     | "come back, with the key that join gave you"
   probe    | "X Y"          | "describe one square"
   help     | ""             | "show this"
   quit     | ""             | "leave"
@@ -30,6 +33,8 @@ pub fn parse(line: Str) -> Command {
 
 fn parse_words(words: [Str]) -> Command? {
   match words {
+    ["join", name] => :join(try Name.of(name))
+    ["resume", name, key] => :resume(name, key)
     ["help"] => :help
     ["quit"] => :quit
     else => :show(try parse_query(words))

@@ -10,3 +10,9 @@ test "a command with the wrong arguments gets its usage" {
 test "any other line is unknown" {
   expect parse(each("", "dance", "é")) fails BadCommand { hint: "unknown command; try help" }
 }
+
+test "a name is short and plain" {
+  expect parse("join Ann_2") == :join("ann_2")
+  name = each("2ann", "_ann", "a".repeat(17), "é", "a\x1b[2J", "ann smith")
+  expect parse("join {name}") fails BadCommand { hint: "usage: join NAME" }
+}

@@ -1,5 +1,6 @@
 // These tests run the real main on a simulated network and clock.
-import server/scenarios { checkpoint, send_sigterm, write_bytes, write_bytes_until }
+import tasks
+import server/scenarios { checkpoint, close, send_sigterm, write_bytes, write_bytes_until }
 
 with scenarios
 
@@ -64,5 +65,41 @@ test "a shutdown doesn't wait for an idle client" {
     send_sigterm()
     expect since.exit_codes() == [0]
     expect checkpoint().at - since.at < 1000
+  })
+}
+
+// Joins on a connection of the same name, and returns the line that resumes.
+fn join(name: Str) -> Text {
+  ask(name, "join {name}").strip_prefix("ok joined; to come back later, send: ")
+    else panic("couldn't join")
+}
+
+test "a name belongs to whoever has its key" {
+  with_server(() => {
+    resume_ann = join("ann")
+    resume_bob = join("bob")
+    close("ann")
+    expect ask("thief", "join ANN") == "no that name is taken"
+    expect ask("later", resume_ann) == "ok welcome back, ann"
+
+    guess = each(resume_bob.replace("bob", "ann"), "resume ann 0", "resume nobody 0")
+    reply = write_bytes("thief", "{guess}\n", 1s)
+    expect reply.bytes() == "no that name and key don't match\n"
+    expect reply.is_closed()
+  })
+}
+
+test "of clients that ask for one name at once, just one gets it" {
+  with_server(() => {
+    replies = simulate(only: [], () => tasks.map_index(3, i => ask("client-{i}", "join ann")))
+    expect replies.count(reply => reply.starts_with("ok joined")) == 1
+    expect replies.count(reply => reply == "no that name is taken") == 2
+  })
+}
+
+test "one address can't fill the roster" {
+  with_server(() => {
+    for i in 0..100 { expect ask("a", "join p{i}").starts_with("ok joined") }
+    expect ask("b", "join more") == "no too many players have joined from your address; try later"
   })
 }

@@ -1,13 +1,20 @@
 // Handles one connection: it reads each line, and sends the reply.
+import codec
 import net
 import shared_state
 import tasks
 import server/listener
+import server/rate
 import ./command { BadCommand, Command }
 import ./game { Refusal, Shared }
+import ./grain { PlayerId }
 import ./report { no, ok }
+import ./roster { Name }
 
 const max_line_size = 256
+
+// Each name comes with seeds, and takes a place on the roster.
+const joins: rate.Rate = rate.Rate { name: "joins", n: 100, per: 1h }
 
 pub const options: listener.Options = listener.Options {
   idle_timeout: 30m,  // Crystals are slow, so players may sit back for a while.
@@ -17,7 +24,10 @@ pub const options: listener.Options = listener.Options {
   limits: tasks.Limits { cpu: :per_slice(10s), memory: 4 << 20 },
 }
 
+type Session { address: Text, player: PlayerId? = none }
+
 pub fn handle_connection(edit connection: listener.Connection) {
+  var session = Session { address: "{connection.source()}" }
   connection.send(ok("welcome to Seeds in the Flask; try help"))
   loop {
     connection.mark_idle()
@@ -29,17 +39,34 @@ pub fn handle_connection(edit connection: listener.Connection) {
       continue
     }
 
-    connection.send(run(request) catch Refusal(refusal) { no(refusal.message) })
+    reply = session.run(request) catch Refusal(refusal) {
+      if refusal is :wrong_key { return connection.send(no(refusal.message)) }
+      no(refusal.message)
+    }
+
+    connection.send(reply)
     if request is :quit { return }
   }
 }
 
-fn run(request: Command) -> Text {
+fn Session.run(edit self, request: Command) -> Text {
   match request {
+    :join(name) => @join(name)
+    :resume(name, key) => {
+      @player = shared_state.read(Shared, game => game.resume(name, key))
+      ok("welcome back, {name}")
+    }
     :help => ok("help", command.help_lines())
     :show(query) => shared_state.read(Shared, game => report.answer(game, query))
     :quit => ok("goodbye")
   }
+}
+
+fn Session.join(edit self, name: Name) -> Text {
+  if not rate.spend(joins, @address, 1) { fail Refusal.too_many_joins }
+  key = codec.hex(Random.bytes(16))
+  @player = shared_state.change(Shared, (game, _) => game.join(name, key))
+  ok("joined; to come back later, send: resume {name} {key}")
 }
 
 pub fn send_goodbye(socket: net.Conn, reason: listener.EndReason) {

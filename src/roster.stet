@@ -1,0 +1,51 @@
+// Everyone who has joined. A player stays on the roster after disconnecting.
+import sha256
+import shared_state { Table, Visitor }
+import ./grain { PlayerId }
+
+const max_players = 10_000
+
+// Everyone sees a name, so it can't hold anything that would pass for other output.
+pub type Name = Text where is_name(it)
+
+fn is_name(text: Str) -> Bool {
+  1 <= text.size <= 16
+    and text[0] is 'a'..='z'
+    and text.bytes.all(byte => byte is 'a'..='z' | '0'..='9' | '_')
+}
+
+pub type Player { pub readonly name: Name, key: Text }
+
+pub type Roster {
+  players: Table<PlayerId, Player> = Table(),
+  ids: Table<Text, PlayerId> = Table(),
+  next_id: PlayerId = 1,
+}
+
+pub fn Roster.new() -> Roster { Roster {} }
+
+pub fn Roster.visit_tables(edit self, edit visitor: Visitor) {
+  @players.visit(edit visitor)
+  @ids.visit(edit visitor)
+}
+
+pub fn Roster.get(self, id: PlayerId) -> read Player? { @players.get(id) }
+
+pub fn Roster.has_name(self, name: Str) -> Bool { @ids.has(name) }
+
+pub fn Roster.is_full(self) -> Bool { @players.size() >= max_players }
+
+pub fn Roster.add(edit self, name: Name, key: Str) -> PlayerId {
+  require not @has_name(name) and not @is_full()
+
+  id = @next_id
+  @next_id += 1
+  @players.put(id, Player { name, key })
+  @ids.put(name, id)
+  id
+}
+
+pub fn Roster.authenticate(self, name: Str, key: Str) -> PlayerId? {
+  id = try @ids.get(name)
+  if sha256.constant_time_eq(@players.at(id).key, key) { id } else { none }
+}
