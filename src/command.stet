@@ -1,8 +1,15 @@
 // The lines that a client can send.
+import ./grain { Angle }
 import ./grid { Coordinate, Spot }
 import ./roster { Name }
 
-pub type Command = join(Name) | resume(name: Text, key: Text) | help | show(Query) | quit
+pub type Command =
+  | join(Name)
+  | resume(name: Text, key: Text)
+  | drop(Spot, Angle)
+  | help
+  | show(Query)
+  | quit
 
 // A question that changes nothing, and that anyone may ask.
 pub type Query = probe(Spot)
@@ -10,6 +17,7 @@ pub type Query = probe(Spot)
 table Verb | arguments: Str | purpose: Str {
   join     | "NAME"         | "play under a new name: a letter, then up to 15 of a-z 0-9 _"
   resume   | "NAME KEY"     | "come back, with the key that join gave you"
+  drop     | "X Y ANGLE"    | "drop a seed; ANGLE is 0 to 359, counterclockwise from east"
   probe    | "X Y"          | "describe one square"
   help     | ""             | "show this"
   quit     | ""             | "leave"
@@ -35,6 +43,7 @@ fn parse_words(words: [Str]) -> Command? {
   match words {
     ["join", name] => :join(try Name.of(name))
     ["resume", name, key] => :resume(name, key)
+    ["drop", x, y, angle] => :drop(try parse_spot(x, y), try Angle.of(try angle.to_int()))
     ["help"] => :help
     ["quit"] => :quit
     else => :show(try parse_query(words))

@@ -165,7 +165,7 @@ fn Flask.grown(self) -> List<Square> {
         and @is_beside(@grid.spot(at), grain))
   }
 
-  var squares = @squares
+  var squares = copy @squares
   for at, square in @squares {
     if square.is_solid() { continue }
     spot = @grid.spot(at)

@@ -3,20 +3,25 @@ import cli
 import net
 import tasks
 import server/listener
+import ./clock
 import ./game { Game, Shared }
 import ./grid { Grid, Length }
 import ./talk
+
+type Pause = Duration where 1ms <= it <= 1m
 
 data Options is cli.Cli {
   listen: net.Address,   // where players connect
   width: Length = 360,   // the flask's width in squares
   height: Length = 240,  // the flask's height in squares
+  tick: Pause = 500ms,   // the time between ticks
+  luck: Int?,            // a number that fixes the burner's random choices
 }
 
 // The exit code is 2 for a bad option, and 1 for any other failure.
 fn main() {
-  Options { listen: address, width, height } = cli.read<Options>("flask")
-  with Shared = game.share(Game(Grid { width, height })) {
+  Options { listen: address, width, height, tick, luck } = cli.read<Options>("flask")
+  with Shared = game.share(Game(Grid { width, height }, luck else Random.below(1 << 62))) {
     has_listened = listener.serve(
       address.host,
       address.port,
@@ -24,6 +29,7 @@ fn main() {
       port => Console.line("listening on {address.line_with_port(port)}"),
       connection => talk.handle_connection(edit connection),
       talk.send_goodbye,
+      background: () => clock.run(tick),
     )
     if not has_listened { tasks.quit(1) }
   }

@@ -1,6 +1,6 @@
 // These tests run the real main on a simulated network and clock.
 import tasks
-import server/scenarios { checkpoint, close, send_sigterm, write_bytes, write_bytes_until }
+import server/scenarios { checkpoint, close, send_sigterm, wait, write_bytes, write_bytes_until }
 
 with scenarios
 
@@ -9,7 +9,7 @@ const welcome = "ok welcome to Seeds in the Flask; try help\n"
 fn with_server(scenario: fn()) {
   scenarios.run(
     main,
-    settings: ["--listen", "127.0.0.1:8090", "--width", "32", "--height", "24"],
+    settings: ["--listen", "127.0.0.1:8090", "--width", "32", "--height", "24", "--luck", "1"],
     scenario,
   )
 }
@@ -101,5 +101,57 @@ test "one address can't fill the roster" {
   with_server(() => {
     for i in 0..100 { expect ask("a", "join p{i}").starts_with("ok joined") }
     expect ask("b", "join more") == "no too many players have joined from your address; try later"
+  })
+}
+
+test "a dropped seed takes and grows, even after its player has gone" {
+  with_server(() => {
+    expect ask("ann", "drop 4 4 0") == "no join first"
+    _ = join("ann")
+    expect ask("ann", "drop 40 4 0") == "no that square is outside the flask"
+    expect ask("ann", "drop 4 4 360") == "no usage: drop X Y ANGLE"
+    expect ask("ann", "drop 4 4 90") == "ok your seed took at 4,4; you have 2 seeds left"
+    expect ask("ann", "drop 4 4 0") == "no 4,4 is already solid; you keep the seed"
+    close("ann")
+
+    expect ask("visitor", "probe 6 4").ends_with("open liquid")
+    wait(10s)
+    expect ask("visitor", "probe 6 4").ends_with("ann's grain from 4,4 at angle 90")
+  })
+}
+
+test "players who drop on one square at once both keep their seeds" {
+  with_server(() => {
+    names = ["ann", "bob"]
+    for name in names { _ = join(name) }
+    _ = ask("ann", "drop 0 0 0")  // This ends just after a tick, so the rest falls within the next.
+
+    replies = simulate(only: [], () => tasks.map(names, name => ask(name, "drop 4 4 0")))
+    expect replies.all(reply => reply == "no another seed hit 4,4 in the same tick; you keep yours")
+    expect ask("bob", "drop 4 4 0") == "ok your seed took at 4,4; you have 2 seeds left"
+  })
+}
+
+test "a player on several connections can't spend a seed twice" {
+  with_server(() => {
+    resume = join("ann")
+    for i in 0..3 { _ = ask("client-{i}", resume) }
+    for x in [0, 4] { _ = ask("ann", "drop {x} 0 0") }
+
+    replies = simulate(only: [], () => tasks.map_index(3, i => ask("client-{i}", "drop {i} 8 0")))
+    expect replies.count(reply => reply.starts_with("ok your seed took")) == 1
+    expect ask("ann", "drop 8 0 0") == "no you have no seeds; wait for one to grow back"
+  })
+}
+
+test "a shutdown lets a falling seed land" {
+  with_server(() => {
+    _ = join("ann")
+    _ = ask("ann", "drop 0 0 0")
+    expect write_bytes("ann", "drop 4 4 0\n", 50ms).bytes().is_empty()
+    since = checkpoint()
+    send_sigterm()
+    expect ask("ann", "").starts_with("ok your seed took at 4,4")
+    expect since.exit_codes() == [0]
   })
 }

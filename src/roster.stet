@@ -2,6 +2,7 @@
 import sha256
 import shared_state { Table, Visitor }
 import ./grain { PlayerId }
+import ./pouch { Pouch }
 
 const max_players = 10_000
 
@@ -14,7 +15,7 @@ fn is_name(text: Str) -> Bool {
     and text.bytes.all(byte => byte is 'a'..='z' | '0'..='9' | '_')
 }
 
-pub type Player { pub readonly name: Name, key: Text }
+pub type Player { pub readonly name: Name, key: Text, pub readonly pouch: Pouch = Pouch() }
 
 pub type Roster {
   players: Table<PlayerId, Player> = Table(),
@@ -48,4 +49,8 @@ pub fn Roster.add(edit self, name: Name, key: Str) -> PlayerId {
 pub fn Roster.authenticate(self, name: Str, key: Str) -> PlayerId? {
   id = try @ids.get(name)
   if sha256.constant_time_eq(@players.at(id).key, key) { id } else { none }
+}
+
+pub fn Roster.spend_seed(edit self, id: PlayerId, tick: Size) {
+  @players.at_to_edit(id).pouch.spend(tick)
 }

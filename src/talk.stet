@@ -5,9 +5,10 @@ import shared_state
 import tasks
 import server/listener
 import server/rate
+import ./clock { ticked }
 import ./command { BadCommand, Command }
-import ./game { Refusal, Shared }
-import ./grain { PlayerId }
+import ./game { DropId, Refusal, Shared }
+import ./grain { Grain, PlayerId }
 import ./report { no, ok }
 import ./roster { Name }
 
@@ -39,6 +40,7 @@ pub fn handle_connection(edit connection: listener.Connection) {
       continue
     }
 
+    if request is :drop(_, _) { connection.flush() }  // Earlier replies needn't wait for the tick.
     reply = session.run(request) catch Refusal(refusal) {
       if refusal is :wrong_key { return connection.send(no(refusal.message)) }
       no(refusal.message)
@@ -56,6 +58,8 @@ fn Session.run(edit self, request: Command) -> Text {
       @player = shared_state.read(Shared, game => game.resume(name, key))
       ok("welcome back, {name}")
     }
+    :drop(origin, angle) =>
+      drop(Grain { owner: @player else fail Refusal.not_joined, origin, angle })
     :help => ok("help", command.help_lines())
     :show(query) => shared_state.read(Shared, game => report.answer(game, query))
     :quit => ok("goodbye")
@@ -67,6 +71,21 @@ fn Session.join(edit self, name: Name) -> Text {
   key = codec.hex(Random.bytes(16))
   @player = shared_state.change(Shared, (game, _) => game.join(name, key))
   ok("joined; to come back later, send: resume {name} {key}")
+}
+
+// However the wait for a landing ends, the game doesn't keep the drop.
+unique type PendingDrop { id: DropId } cleanup forget_drop(id)
+
+fn forget_drop(id: DropId) {
+  shared_state.change(Shared, (game, _) => game.forget_drop(id))
+}
+
+fn drop(seed: Grain) -> Text {
+  pending = PendingDrop { id: shared_state.change(Shared, (game, _) => game.drop(seed)) }
+  :ok(landing) = ticked.wait_for_item(
+    () => shared_state.read(Shared, game => game.landing(pending.id))
+  ) else fail listener.EndReason.draining
+  report.landing(seed, landing, shared_state.read(Shared, game => game.seeds_left(seed.owner)))
 }
 
 pub fn send_goodbye(socket: net.Conn, reason: listener.EndReason) {
