@@ -12,13 +12,17 @@ pub type Command =
   | quit
 
 // A question that changes nothing, and that anyone may ask.
-pub type Query = probe(Spot)
+pub type Query = probe(Spot) | grains | pools | scores | status
 
 table Verb | arguments: Str | purpose: Str {
   join     | "NAME"         | "play under a new name: a letter, then up to 15 of a-z 0-9 _"
   resume   | "NAME KEY"     | "come back, with the key that join gave you"
   drop     | "X Y ANGLE"    | "drop a seed; ANGLE is 0 to 359, counterclockwise from east"
   probe    | "X Y"          | "describe one square"
+  grains   | ""             | "list the largest grains"
+  pools    | ""             | "list the largest trapped pools"
+  scores   | ""             | "list the leaders; each square that you hold scores each tick"
+  status   | ""             | "show the burner, your seeds and your score"
   help     | ""             | "show this"
   quit     | ""             | "leave"
 }
@@ -53,6 +57,10 @@ fn parse_words(words: [Str]) -> Command? {
 fn parse_query(words: [Str]) -> Query? {
   match words {
     ["probe", x, y] => :probe(try parse_spot(x, y))
+    ["grains"] => :grains
+    ["pools"] => :pools
+    ["scores"] => :scores
+    ["status"] => :status
     else => none
   }
 }

@@ -5,6 +5,7 @@ import ./flask { Flask, Landing }
 import ./grain { Grain, PlayerId }
 import ./grid { Grid, Spot }
 import ./roster { Name, Player, Roster }
+import ./survey { Survey }
 
 pub shared port Shared = SharedState<Game>
 
@@ -16,6 +17,7 @@ pub type DropId = Int
 // Each change copies this record, so its large parts are Frozen or in tables.
 pub type Game {
   pub readonly flask: Frozen<Flask>,
+  pub readonly survey: Frozen<Survey>,
   pub readonly burner: Burner,
   pub readonly roster: Roster = Roster(),
   drops: Table<DropId, Drop> = Table(),
@@ -23,7 +25,8 @@ pub type Game {
 }
 
 pub fn Game.new(grid: Grid, luck: Int) -> Game {
-  Game { flask: Frozen.of(Flask(grid)), burner: Burner(grid, luck) }
+  flask = Flask(grid)
+  Game { survey: Frozen.of(Survey(flask)), flask: Frozen.of(flask), burner: Burner(grid, luck) }
 }
 
 fn Game.visit_tables(edit self, edit visitor: Visitor) {
@@ -94,5 +97,7 @@ pub fn Game.advance(edit self) {
   }
 
   @flask = Frozen.of(@flask.next(seeds, @burner.flame))
+  @survey = Frozen.of(Survey(@flask.value))
+  @roster.add_scores(@survey.territories)
   @burner.wander(@flask.grid, @flask.squares, @flask.tick)
 }

@@ -2,9 +2,12 @@
 import ./command { Query }
 import ./flask { Landing }
 import ./game { Game }
-import ./grain { Grain }
+import ./grain { Grain, PlayerId }
 import ./grid { Spot }
-import ./square { degree }
+import ./square { degree, freezing_point }
+import ./survey { Body }
+
+const max_listed = 20
 
 // A reply is some indented lines of detail, and then one line that begins with "ok" or "no".
 pub fn ok(summary: Str, details: [Text] = []) -> Text {
@@ -13,9 +16,13 @@ pub fn ok(summary: Str, details: [Text] = []) -> Text {
 
 pub fn no(reason: Str) -> Text { "no {reason}\n" }
 
-pub fn answer(game: Game, query: Query) -> Text {
+pub fn answer(game: Game, query: Query, viewer: PlayerId?) -> Text {
   match query {
     :probe(spot) => probe(game, spot)
+    :grains => grains(game)
+    :pools => pools(game)
+    :scores => scores(game, viewer)
+    :status => status(game, viewer)
   }
 }
 
@@ -37,10 +44,69 @@ fn degrees(temperature: Int) -> Text {
 fn probe(game: Game, spot: Spot) -> Text {
   game.check_inside(spot)
   square = game.flask.at(spot)
-  what = if square.grain() is some(grain) { describe_grain(game, grain) } else { "open liquid" }
+  what = if square.grain() is some(grain) {
+    describe_grain(game, grain)
+  } else if game.survey.body_at(game.flask.grid.index(spot)) is some(body) and body.is_trapped {
+    "a pool of {describe_pool(game, body)}"
+  } else {
+    "open liquid"
+  }
+
   ok("{spot} is at {degrees(square.temperature)} degrees: {what}")
 }
 
 fn describe_grain(game: Game, grain: Grain) -> Text {
   "{game.player(grain.owner).name}'s grain from {grain.origin} at angle {grain.angle}"
+}
+
+fn describe_pool(game: Game, pool: Body) -> Text {
+  holder = if pool.holder is some(id) { game.player(id).name } else { "rival players" }
+  "{squares(pool.area)}, trapped by {holder}"
+}
+
+fn squares(count: Int) -> Text { count.with_noun("square", "squares") }
+
+fn grains(game: Game) -> Text {
+  all = game.survey.grains
+  lines = all.first_items(max_listed)
+    .map(entry => "{describe_grain(game, entry.grain)}: {squares(entry.area)}")
+  ok(all.size.with_noun("grain", "grains"), lines)
+}
+
+fn pools(game: Game) -> Text {
+  all = game.survey.pools
+  lines = all.first_items(max_listed).map(pool => "at {pool.start}: {describe_pool(game, pool)}")
+  ok(all.size.with_noun("pool", "pools"), lines)
+}
+
+// Lists the leaders, and the viewer too, however far behind.
+fn scores(game: Game, viewer: PlayerId?) -> Text {
+  ranking = game.roster.ranking()
+  var lines = List<Text>()
+  for place, id in ranking {
+    if place < max_listed or id == viewer { lines.push("{place + 1}. {standing(game, id)}") }
+  }
+
+  ok("{ranking.size.with_noun("player", "players")} at tick {game.flask.tick}", lines)
+}
+
+fn standing(game: Game, id: PlayerId) -> Text {
+  player = game.player(id)
+  points = player.score.with_noun("point", "points")
+  "{player.name} has {points} and holds {squares(game.survey.territory(id))}"
+}
+
+fn status(game: Game, viewer: PlayerId?) -> Text {
+  grid = game.flask.grid
+  flame = game.burner.flame
+  var lines: List<Text> = [
+    "the flask is {grid.width} by {grid.height}, and freezes below {degrees(freezing_point)} degrees",
+    "the burner is at {flame.center} with radius {flame.radius}, heading for {game.burner.goal}",
+  ]
+  if viewer is some(id) {
+    lines.push(standing(game, id))
+    lines.push("you have {game.seeds_left(id).with_noun("seed", "seeds")}")
+  }
+
+  ok("tick {game.flask.tick}", lines)
 }

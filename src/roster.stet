@@ -15,7 +15,12 @@ fn is_name(text: Str) -> Bool {
     and text.bytes.all(byte => byte is 'a'..='z' | '0'..='9' | '_')
 }
 
-pub type Player { pub readonly name: Name, key: Text, pub readonly pouch: Pouch = Pouch() }
+pub type Player {
+  pub readonly name: Name,
+  key: Text,
+  pub readonly score: Int = 0,
+  pub readonly pouch: Pouch = Pouch(),
+}
 
 pub type Roster {
   players: Table<PlayerId, Player> = Table(),
@@ -53,4 +58,23 @@ pub fn Roster.authenticate(self, name: Str, key: Str) -> PlayerId? {
 
 pub fn Roster.spend_seed(edit self, id: PlayerId, tick: Size) {
   @players.at_to_edit(id).pouch.spend(tick)
+}
+
+// Gives each player a point for each square of their territory.
+pub fn Roster.add_scores(edit self, territories: Map<PlayerId, Int>) {
+  claim every id: PlayerId {
+    if (old self).get(id) is some(before) {
+      @get(id) is some(after) and after.score == before.score + (territories.get(id) else 0)
+    }
+  }
+
+  for id, area in territories { @players.at_to_edit(id).score += area }
+}
+
+// The best score first, and ties by name.
+pub fn Roster.ranking(self) -> List<PlayerId> {
+  var rows = List<(Int, Text, PlayerId)>()
+  @players.each((id, player) => rows.push((-player.score, player.name, id)))
+  rows.sort()
+  rows.map(row => row.2)
 }

@@ -61,7 +61,7 @@ fn Session.run(edit self, request: Command) -> Text {
     :drop(origin, angle) =>
       drop(Grain { owner: @player else fail Refusal.not_joined, origin, angle })
     :help => ok("help", command.help_lines())
-    :show(query) => shared_state.read(Shared, game => report.answer(game, query))
+    :show(query) => shared_state.read(Shared, game => report.answer(game, query, @player))
     :quit => ok("goodbye")
   }
 }

@@ -1,0 +1,50 @@
+import ./grid { Coordinate, Grid }
+import ./roster { Name }
+
+fn Game.enter(edit self, name: Name) -> PlayerId { @join(name, "key") }
+
+fn Game.toss(edit self, owner: PlayerId, x: Coordinate, y: Coordinate) {
+  _ = @drop(Grain { owner, origin: Spot { x, y }, angle: 0 })
+}
+
+fn new_game() -> Game { Game(Grid { width: 32, height: 24 }, 1) }
+
+test "scores add up tick by tick, and ties are listed by name" {
+  var game = new_game()
+  zoe = game.enter("zoe")
+  _ = game.enter("bob")
+  _ = game.enter("ann")
+  game.toss(zoe, 4, 4)
+  for _ in 0..6 { game.advance() }
+
+  // The seed is alone for four ticks, and then has its four neighbors.
+  expect answer(game, :scores, none) == """
+      1. zoe has 14 points and holds 5 squares
+      2. ann has 0 points and holds 0 squares
+      3. bob has 0 points and holds 0 squares
+    ok 3 players at tick 6
+
+    """
+  expect answer(game, :grains, none) == "  zoe's grain from 4,4 at angle 0: 5 squares\nok 1 grain\n"
+  expect answer(game, :status, zoe)
+    .ends_with("  zoe has 14 points and holds 5 squares\n  you have 2 seeds\nok tick 6\n")
+  expect not answer(game, :status, none).contains("you have")
+}
+
+test "a player who is far behind still sees their own place" {
+  var game = new_game()
+  for i in 10..40 { _ = game.enter("p{i}") }
+  last = game.enter("zoe")
+  lines = answer(game, :scores, last).lines().map(line => copy line)
+  expect lines.size == 22
+  expect lines[20] == "  31. zoe has 0 points and holds 0 squares"
+}
+
+test "a pool is listed, and can be probed" {
+  var game = new_game()
+  for i, (x, y) in [(4, 3), (5, 4), (4, 5), (3, 4)] { game.toss(game.enter("p{i}"), x, y) }
+  game.advance()
+  expect answer(game, :pools, none) == "  at 4,4: 1 square, trapped by rival players\nok 1 pool\n"
+  expect answer(game, :probe(Spot { x: 4, y: 4 }), none)
+    == "ok 4,4 is at 39.9 degrees: a pool of 1 square, trapped by rival players\n"
+}
