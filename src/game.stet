@@ -53,8 +53,9 @@ pub fn Game.check_inside(self, spot: Spot) {
 
 pub fn Game.join(edit self, name: Name, key: Str) -> PlayerId {
   if @roster.has_name(name) { fail Refusal.name_taken }
+  if @roster.is_full() { @roster.make_room(@survey.territories, @flask.tick) }
   if @roster.is_full() { fail Refusal.roster_full }
-  @roster.add(name, key)
+  @roster.add(name, key, @flask.tick)
 }
 
 pub fn Game.resume(self, name: Str, key: Str) -> PlayerId {
@@ -77,6 +78,7 @@ pub fn Game.drop(edit self, seed: Grain) -> DropId {
     fail Refusal.already_falling
   }
 
+  @roster.note_play(seed.owner, @flask.tick)
   id = @next_drop_id
   @next_drop_id += 1
   @drops.put(id, Drop { seed })

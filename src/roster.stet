@@ -6,6 +6,9 @@ import ./pouch { Pouch }
 
 const max_players = 10_000
 
+// After this many ticks without dropping a seed, a player may lose their place to a newcomer.
+const ticks_until_lapsed = 7200
+
 // Everyone sees a name, so it can't hold anything that would pass for other output.
 pub type Name = Text where is_name(it)
 
@@ -18,6 +21,7 @@ fn is_name(text: Str) -> Bool {
 pub type Player {
   pub readonly name: Name,
   key: Text,
+  last_played_tick: Size,
   pub readonly score: Int = 0,
   pub readonly pouch: Pouch = Pouch(),
 }
@@ -41,14 +45,29 @@ pub fn Roster.has_name(self, name: Str) -> Bool { @ids.has(name) }
 
 pub fn Roster.is_full(self) -> Bool { @players.size() >= max_players }
 
-pub fn Roster.add(edit self, name: Name, key: Str) -> PlayerId {
+pub fn Roster.add(edit self, name: Name, key: Str, tick: Size) -> PlayerId {
   require not @has_name(name) and not @is_full()
 
   id = @next_id
   @next_id += 1
-  @players.put(id, Player { name, key })
+  @players.put(id, Player { name, key, last_played_tick: tick })
   @ids.put(name, id)
   id
+}
+
+// Forgets the lowest scorer among the lapsed players who hold no ground, if there is one.
+pub fn Roster.make_room(edit self, territories: Map<PlayerId, Int>, tick: Size) {
+  claim every id, _ in territories { identical(@get(id), (old self).get(id)) }
+
+  lapsed = @players.keys_where((_, player) => tick - player.last_played_tick >= ticks_until_lapsed)
+  landless = lapsed.filter(id => not territories.has(id))
+  leaver = landless.min_by(id => (@players.at(id).score, id)) else return
+  @ids.remove(@players.at(leaver).name)
+  @players.remove(leaver)
+}
+
+pub fn Roster.note_play(edit self, id: PlayerId, tick: Size) {
+  @players.at_to_edit(id).last_played_tick = tick
 }
 
 pub fn Roster.authenticate(self, name: Str, key: Str) -> PlayerId? {

@@ -1,0 +1,79 @@
+import ./grain { Angle }
+
+const small: Grid = Grid { width: 16, height: 16 }
+
+test "a full game makes room only by forgetting a lapsed player with no ground" {
+  set_time_limit(120s)
+  var game = Game(small, 1)
+  for i in 0..10_000 { _ = game.join("p{i}", "key") }
+  expect game.join("late", "key") fails :roster_full
+
+  for _ in 0..7200 { game.advance() }
+  first = game.resume("p0", "key")
+  _ = game.drop(Grain { owner: first, origin: Spot { x: 0, y: 0 }, angle: 0 })
+  second = game.resume("p1", "key")
+  late = game.join("late", "key")
+
+  expect game.resume("p0", "key") == first
+  expect game.resume("p1", "key") fails :wrong_key
+  expect game.seeds_left(second) fails :not_joined
+  expect game.player(late).score == 0
+}
+
+type Seat = Int where 0 <= it < 3
+type Near = Int where 0 <= it < 4
+type Ticks = Int where 1 <= it <= 30
+type Step = toss(Seat, Near, Near, Angle) | hang_up(Seat) | pass(Ticks)
+
+// What one player should have. `credit` counts 40 to a seed.
+data Account { id: PlayerId, credit: Int = 120, score: Int = 0, falling: (DropId, Grain)? = none }
+
+fn advance_both(edit game: Game, edit accounts: List<Account>) {
+  flame = game.burner.flame
+  game.advance()
+  for edit account in accounts {
+    account.credit = min(account.credit + 1, 120)
+    if account.falling.take() is some((id, seed)) {
+      took = game.landing(id) == :took
+      if took { account.credit -= 40 }
+      if took and not flame.covers(seed.origin) {
+        expect game.flask.at(seed.origin).grain() == seed
+      }
+    }
+
+    solid = game.flask.squares.count(square => square.grain()?.owner == account.id)
+    pooled = game.survey.pools.filter(pool => pool.holder == account.id).sum(pool => pool.area)
+    account.score += solid + pooled
+    expect game.player(account.id).score == account.score
+    expect account.credit >= 0 and game.seeds_left(account.id) == account.credit / 40
+  }
+}
+
+test "players pay for just the seeds that take, and score what they hold" (
+  steps: [Step],
+  luck: u8,
+) {
+  var game = Game(small, luck), accounts = List<Account>()
+  for name in ["ann", "bob", "cy"] { accounts.push(Account { id: game.join(name, "key") }) }
+  for step in steps.first_items(30) {
+    match step {
+      :toss(seat, x, y, angle) => {
+        edit account = accounts[seat]
+        seed = Grain { owner: account.id, origin: Spot { x: 4 * x, y: 4 * y }, angle }
+        if account.credit < 40 {
+          expect game.drop(seed) fails :no_seeds
+        } else if account.falling is not none {
+          expect game.drop(seed) fails :already_falling
+        } else {
+          account.falling = (game.drop(seed), seed)
+        }
+      }
+      :hang_up(seat) => {
+        if accounts[seat].falling.take() is some((id, _)) { game.forget_drop(id) }
+      }
+      :pass(ticks) => {
+        for _ in 0..ticks { advance_both(edit game, edit accounts) }
+      }
+    }
+  }
+}
