@@ -1,4 +1,5 @@
 // The lines that a client can send.
+import ./chart { Focus, Layer, Scale }
 import ./grain { Angle }
 import ./grid { Coordinate, Spot }
 import ./roster { Name }
@@ -12,25 +13,26 @@ pub type Command =
   | quit
 
 // A question that changes nothing, and that anyone may ask.
-pub type Query = probe(Spot) | grains | pools | scores | status
+pub type Query = map(Layer, Focus?) | probe(Spot) | grains | pools | scores | status
 
-table Verb | arguments: Str | purpose: Str {
-  join     | "NAME"         | "play under a new name: a letter, then up to 15 of a-z 0-9 _"
-  resume   | "NAME KEY"     | "come back, with the key that join gave you"
-  drop     | "X Y ANGLE"    | "drop a seed; ANGLE is 0 to 359, counterclockwise from east"
-  probe    | "X Y"          | "describe one square"
-  grains   | ""             | "list the largest grains"
-  pools    | ""             | "list the largest trapped pools"
-  scores   | ""             | "list the leaders; each square that you hold scores each tick"
-  status   | ""             | "show the burner, your seeds and your score"
-  help     | ""             | "show this"
-  quit     | ""             | "leave"
+table Verb | arguments: Str          | purpose: Str {
+  join     | "NAME"                  | "take a new name: a-z, then up to 15 of a-z 0-9 _"
+  resume   | "NAME KEY"              | "come back, with the key that join gave you"
+  drop     | "X Y ANGLE"             | "drop a seed, at 0-359 counterclockwise from east"
+  map      | "[LAYER] [X Y [SCALE]]" | "draw the owners, grains or heat, whole or close up"
+  probe    | "X Y"                   | "describe one square"
+  grains   | ""                      | "list the largest grains"
+  pools    | ""                      | "list the largest trapped pools"
+  scores   | ""                      | "list the leaders: a point a tick for each square"
+  status   | ""                      | "show the burner, your seeds and your score"
+  help     | ""                      | "show this"
+  quit     | ""                      | "leave"
 }
 
 fn Verb.usage(self) -> Text { "{@name} {@arguments}".trim() }
 
 pub fn help_lines() -> List<Text> {
-  Verb.all.map(verb => "{verb.usage().pad_end(26)}{verb.purpose}")
+  Verb.all.map(verb => "{verb.usage().pad_end(27)}{verb.purpose}")
 }
 
 pub data BadCommand { hint: Text }
@@ -56,11 +58,23 @@ fn parse_words(words: [Str]) -> Command? {
 
 fn parse_query(words: [Str]) -> Query? {
   match words {
+    ["map", word, ..] if Layer.from_name(word) is some(layer) => parse_map(layer, words[2..])
+    ["map", ..] => parse_map(:owners, words[1..])
     ["probe", x, y] => :probe(try parse_spot(x, y))
     ["grains"] => :grains
     ["pools"] => :pools
     ["scores"] => :scores
     ["status"] => :status
+    else => none
+  }
+}
+
+fn parse_map(layer: Layer, words: [Str]) -> Query? {
+  match words {
+    [] => :map(layer, none)
+    [x, y] => :map(layer, Focus { center: try parse_spot(x, y), scale: 1 })
+    [x, y, scale] =>
+      :map(layer, Focus { center: try parse_spot(x, y), scale: try Scale.of(try scale.to_int()) })
     else => none
   }
 }

@@ -16,3 +16,14 @@ test "a name is short and plain" {
   name = each("2ann", "_ann", "a".repeat(17), "é", "a\x1b[2J", "ann smith")
   expect parse("join {name}") fails BadCommand { hint: "usage: join NAME" }
 }
+
+test "a map's layer, center and scale are optional" {
+  center = Spot { x: 3, y: 4 }
+  expect parse("map") == :show(:map(:owners, none))
+  expect parse("map heat") == :show(:map(:heat, none))
+  expect parse("map 3 4") == :show(:map(:owners, Focus { center, scale: 1 }))
+  expect parse("map grains 3 4 5") == :show(:map(:grains, Focus { center, scale: 5 }))
+  expect parse(each("map fire", "map 3", "map 3 4 0", "map 3 4 heat")) fails BadCommand { .. }
+}
+
+test "help fits a terminal" { expect help_lines().all(line => line.size <= 78) }

@@ -5,7 +5,7 @@ import ./flask { Flask, Landing }
 import ./grain { Grain, PlayerId }
 import ./grid { Grid, Spot }
 import ./roster { Name, Player, Roster }
-import ./survey { Survey }
+import ./survey { Body, Survey }
 
 pub shared port Shared = SharedState<Game>
 
@@ -50,6 +50,8 @@ pub table Refusal | message: Str {
 pub fn Game.check_inside(self, spot: Spot) {
   if not @flask.grid.has(spot) { fail Refusal.outside_flask }
 }
+
+pub fn Game.pool_at(self, spot: Spot) -> Body? { @survey.pool_at(@flask.grid.index(spot)) }
 
 pub fn Game.join(edit self, name: Name, key: Str) -> PlayerId {
   if @roster.has_name(name) { fail Refusal.name_taken }

@@ -1,4 +1,5 @@
 // Puts the game into words.
+import ./chart { Focus, Layer, grain_marks }
 import ./command { Query }
 import ./flask { Landing }
 import ./game { Game }
@@ -18,6 +19,7 @@ pub fn no(reason: Str) -> Text { "no {reason}\n" }
 
 pub fn answer(game: Game, query: Query, viewer: PlayerId?) -> Text {
   match query {
+    :map(layer, focus) => map(game, layer, focus, viewer)
     :probe(spot) => probe(game, spot)
     :grains => grains(game)
     :pools => pools(game)
@@ -41,13 +43,18 @@ fn degrees(temperature: Int) -> Text {
   "{temperature / degree}.{temperature % degree * 10 / degree}"
 }
 
+fn map(game: Game, layer: Layer, focus: Focus?, viewer: PlayerId?) -> Text {
+  if focus is some(close_up) { game.check_inside(close_up.center) }
+  ok("{layer.name} at tick {game.flask.tick}", chart.draw(game, layer, focus, viewer))
+}
+
 fn probe(game: Game, spot: Spot) -> Text {
   game.check_inside(spot)
   square = game.flask.at(spot)
   what = if square.grain() is some(grain) {
     describe_grain(game, grain)
-  } else if game.survey.body_at(game.flask.grid.index(spot)) is some(body) and body.is_trapped {
-    "a pool of {describe_pool(game, body)}"
+  } else if game.pool_at(spot) is some(pool) {
+    "a pool of {describe_pool(game, pool)}"
   } else {
     "open liquid"
   }
@@ -68,8 +75,11 @@ fn squares(count: Int) -> Text { count.with_noun("square", "squares") }
 
 fn grains(game: Game) -> Text {
   all = game.survey.grains
-  lines = all.first_items(max_listed)
-    .map(entry => "{describe_grain(game, entry.grain)}: {squares(entry.area)}")
+  var lines = List<Text>()
+  for at, entry in all.first_items(grain_marks.size) {
+    lines.push("{Char(grain_marks[at])} {describe_grain(game, entry.grain)}: {squares(entry.area)}")
+  }
+
   ok(all.size.with_noun("grain", "grains"), lines)
 }
 

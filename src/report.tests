@@ -25,7 +25,8 @@ test "scores add up tick by tick, and ties are listed by name" {
     ok 3 players at tick 6
 
     """
-  expect answer(game, :grains, none) == "  zoe's grain from 4,4 at angle 0: 5 squares\nok 1 grain\n"
+  expect answer(game, :grains, none)
+    == "  A zoe's grain from 4,4 at angle 0: 5 squares\nok 1 grain\n"
   expect answer(game, :status, zoe)
     .ends_with("  zoe has 14 points and holds 5 squares\n  you have 2 seeds\nok tick 6\n")
   expect not answer(game, :status, none).contains("you have")

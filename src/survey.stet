@@ -42,8 +42,11 @@ pub fn Survey.new(flask: Flask) -> Survey {
   Survey { bodies, body_numbers, pools, grains: measure_grains(flask), territories: tally(holders) }
 }
 
-// Returns none for a solid square.
-pub fn Survey.body_at(self, at: Size) -> Body? { @bodies[try @body_numbers[at]] }
+// Returns none for solid, and for open liquid.
+pub fn Survey.pool_at(self, at: Size) -> Body? {
+  body = @bodies[try @body_numbers[at]]
+  if body.is_trapped { body } else { none }
+}
 
 pub fn Survey.territory(self, player: PlayerId) -> Int { @territories.get(player) else 0 }
 
