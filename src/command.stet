@@ -10,6 +10,7 @@ pub type Command =
   | drop(Spot, Angle)
   | help
   | show(Query)
+  | watch(Query)
   | quit
 
 // A question that changes nothing, and that anyone may ask.
@@ -25,6 +26,7 @@ table Verb | arguments: Str          | purpose: Str {
   pools    | ""                      | "list the largest trapped pools"
   scores   | ""                      | "list the leaders: a point a tick for each square"
   status   | ""                      | "show the burner, your seeds and your score"
+  watch    | "map|probe|scores|..."  | "repeat that, until you send another line"
   help     | ""                      | "show this"
   quit     | ""                      | "leave"
 }
@@ -50,6 +52,7 @@ fn parse_words(words: [Str]) -> Command? {
     ["join", name] => :join(try Name.of(name))
     ["resume", name, key] => :resume(name, key)
     ["drop", x, y, angle] => :drop(try parse_spot(x, y), try Angle.of(try angle.to_int()))
+    ["watch", ..] => :watch(try parse_query(words[1..]))
     ["help"] => :help
     ["quit"] => :quit
     else => :show(try parse_query(words))

@@ -155,3 +155,39 @@ test "a shutdown lets a falling seed land" {
     expect since.exit_codes() == [0]
   })
 }
+
+// The last line of each reply that arrives within `time`.
+fn listen(connection: Str, line: Str, time: Duration) -> List<Text> {
+  text = without_welcome(write_bytes_until(connection, line, time, _ => false).bytes())
+  text.lines().filter(got => not got.starts_with(" ")).map(got => copy got)
+}
+
+test "a watch repeats every fourth tick, until the next line" {
+  with_server(() => {
+    expect listen("a", "watch status\n", 5s) == ["ok tick 0", "ok tick 4", "ok tick 8"]
+    expect listen("a", "\n", 5s).is_empty()
+    expect listen("a", "watch probe 99 0\n", 5s) == ["no that square is outside the flask"]
+    expect ask("a", "watch quit").starts_with("no usage: watch")
+  })
+}
+
+test "a silent client is sent away in the end, unless it's watching" {
+  set_time_limit(120s)
+  with_server(() => {
+    _ = ask("silent", "help")
+    _ = ask("watcher", "watch probe 0 0")
+    wait(31m)
+    expect listen("silent", "", 1s) == ["no you were silent for too long"]
+    expect listen("watcher", "quit\n", 1s).last() == "ok goodbye"
+  })
+}
+
+test "a flood of questions is refused, and doesn't stop a drop from that address" {
+  with_server(() => {
+    _ = join("ann")
+    replies = listen("flood", "probe 0 0\n".repeat(400), 50ms)
+    expect replies.size == 400
+    expect replies.last() == "no too many questions from your address; slow down"
+    expect ask("ann", "drop 4 4 0").starts_with("ok your seed took")
+  })
+}

@@ -6,16 +6,20 @@ import tasks
 import server/listener
 import server/rate
 import ./clock { ticked }
-import ./command { BadCommand, Command }
+import ./command { BadCommand, Command, Query }
 import ./game { DropId, Refusal, Shared }
 import ./grain { Grain, PlayerId }
 import ./report { no, ok }
 import ./roster { Name }
 
 const max_line_size = 256
+const ticks_per_frame = 4
 
 // Each name comes with seeds, and takes a place on the roster.
 const joins: rate.Rate = rate.Rate { name: "joins", n: 100, per: 1h }
+
+// Maps share the clock's core, so a flood of them would slow the game for everyone.
+const queries: rate.Rate = rate.Rate { name: "queries", n: 100, burst: 300 }
 
 pub const options: listener.Options = listener.Options {
   idle_timeout: 30m,  // Crystals are slow, so players may sit back for a while.
@@ -25,17 +29,15 @@ pub const options: listener.Options = listener.Options {
   limits: tasks.Limits { cpu: :per_slice(10s), memory: 4 << 20 },
 }
 
-type Session { address: Text, player: PlayerId? = none }
+data Watch { query: Query, due_tick: Int }
+
+type Session { address: Text, player: PlayerId? = none, watch: Watch? = none }
 
 pub fn handle_connection(edit connection: listener.Connection) {
   var session = Session { address: "{connection.source()}" }
   connection.send(ok("welcome to Seeds in the Flask; try help"))
   loop {
-    connection.mark_idle()
-    line = connection.read_line(max_line_size).utf8_lossy()
-    if line.is_blank() { continue }
-
-    request = command.parse(line) catch BadCommand { hint } {
+    request = session.next_request(edit connection) catch BadCommand { hint } {
       connection.send(no(hint))
       continue
     }
@@ -51,6 +53,26 @@ pub fn handle_connection(edit connection: listener.Connection) {
   }
 }
 
+// Waits for the client's next command, or for its watch to fall due. Any line ends a watch.
+fn Session.next_request(edit self, edit connection: listener.Connection) -> Command {
+  loop {
+    connection.mark_idle()
+    bytes = if @watch.take() is some(watch) {
+      connection.idle_timeout = forever
+      connection.read_line_or(max_line_size, ticked, () => current_tick() >= watch.due_tick)
+        else return :watch(watch.query)
+    } else {
+      connection.idle_timeout = options.idle_timeout
+      connection.read_line(max_line_size)
+    }
+
+    line = bytes.utf8_lossy()
+    if not line.is_blank() { return command.parse(line) }
+  }
+}
+
+fn current_tick() -> Int { shared_state.read(Shared, game => game.flask.tick) }
+
 fn Session.run(edit self, request: Command) -> Text {
   match request {
     :join(name) => @join(name)
@@ -61,9 +83,19 @@ fn Session.run(edit self, request: Command) -> Text {
     :drop(origin, angle) =>
       drop(Grain { owner: @player else fail Refusal.not_joined, origin, angle })
     :help => ok("help", command.help_lines())
-    :show(query) => shared_state.read(Shared, game => report.answer(game, query, @player))
+    :show(query) => @answer(query)
+    :watch(query) => {
+      frame = @answer(query)
+      @watch = Watch { query, due_tick: current_tick() + ticks_per_frame }
+      frame
+    }
     :quit => ok("goodbye")
   }
+}
+
+fn Session.answer(self, query: Query) -> Text {
+  if not rate.spend(queries, @address, 1) { fail Refusal.too_many_queries }
+  shared_state.read(Shared, game => report.answer(game, query, @player))
 }
 
 fn Session.join(edit self, name: Name) -> Text {
