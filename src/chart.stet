@@ -18,7 +18,7 @@ const blank: u8 = '.'
 pub const grain_marks = "ABCDEFGHIJKLMNOPQRST"
 
 pub table Layer | legend: Str {
-  owners        | "# yours  + your pool  A rival  a its pool  : shared pool  * burner  ~ warm"
+  owners        | "# yours  + your pool  A rival  a its pool  : shared  * burner  ~ warm  . cool"
   grains        | "A-T as listed by grains  % a smaller grain  o trapped pool"
   heat          | "tens of degrees: . under 30  3-4 still freezes  5-9 too warm  ! 100 or more"
 }

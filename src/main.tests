@@ -70,8 +70,7 @@ test "a shutdown doesn't wait for an idle client" {
 
 // Joins on a connection of the same name, and returns the line that resumes.
 fn join(name: Str) -> Text {
-  ask(name, "join {name}").strip_prefix("ok joined; to come back later, send: ")
-    else panic("couldn't join")
+  ask(name, "join {name}").strip_prefix("ok joined; to return: ") else panic("couldn't join")
 }
 
 test "a name belongs to whoever has its key" {

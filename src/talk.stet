@@ -102,7 +102,7 @@ fn Session.join(edit self, name: Name) -> Text {
   if not rate.spend(joins, @address, 1) { fail Refusal.too_many_joins }
   key = codec.hex(Random.bytes(16))
   @player = shared_state.change(Shared, (game, _) => game.join(name, key))
-  ok("joined; to come back later, send: resume {name} {key}")
+  ok("joined; to return: resume {name} {key}")
 }
 
 // However the wait for a landing ends, the game doesn't keep the drop.
