@@ -26,7 +26,8 @@ pub type Game {
 
 pub fn Game.new(grid: Grid, luck: Int) -> Game {
   flask = Flask(grid)
-  Game { survey: Frozen.of(Survey(flask)), flask: Frozen.of(flask), burner: Burner(grid, luck) }
+  burner = Burner(grid, luck)
+  Game { survey: Frozen.of(Survey(flask, burner.flame)), flask: Frozen.of(flask), burner }
 }
 
 fn Game.visit_tables(edit self, edit visitor: Visitor) {
@@ -102,7 +103,7 @@ pub fn Game.advance(edit self) {
   }
 
   @flask = Frozen.of(@flask.next(seeds, @burner.flame))
-  @survey = Frozen.of(Survey(@flask.value))
+  @survey = Frozen.of(Survey(@flask.value, @burner.flame))
   @roster.add_scores(@survey.territories)
   @burner.wander(@flask.grid, @flask.squares, @flask.tick)
 }

@@ -1,9 +1,11 @@
 // Maps the flask's grains and trapped pools, and works out who holds what.
+import ./burner { Flame }
 import ./flask { Flask }
 import ./grain { Grain, PlayerId }
 import ./grid { Side, Spot }
 
-// A connected body of liquid. Unless it touches the glass, it's a trapped pool.
+// A connected body of liquid. It's a trapped pool unless it touches the glass or the flame. Without
+// the flame's exception, melted ground would go on scoring for whoever surrounds it.
 pub data Body {
   start: Spot,  // its first square in reading order
   area: Size,
@@ -21,12 +23,12 @@ pub type Survey {
   pub readonly territories: Map<PlayerId, Int>,
 }
 
-pub fn Survey.new(flask: Flask) -> Survey {
+pub fn Survey.new(flask: Flask, flame: Flame) -> Survey {
   var bodies = List<Body>(), body_numbers = List<Size?>()
   body_numbers.grow_to(flask.squares.size, none)
   for at, square in flask.squares {
     if not square.is_solid() and body_numbers[at] is none {
-      bodies.push(explore(flask, flask.grid.spot(at), bodies.size, edit body_numbers))
+      bodies.push(explore(flask, flame, flask.grid.spot(at), bodies.size, edit body_numbers))
     }
   }
 
@@ -51,13 +53,19 @@ pub fn Survey.pool_at(self, at: Size) -> Body? {
 pub fn Survey.territory(self, player: PlayerId) -> Int { @territories.get(player) else 0 }
 
 // Gives `number` to all the liquid that's connected to `start`.
-fn explore(flask: Flask, start: Spot, number: Size, edit body_numbers: List<Size?>) -> Body {
+fn explore(
+  flask: Flask,
+  flame: Flame,
+  start: Spot,
+  number: Size,
+  edit body_numbers: List<Size?>,
+) -> Body {
   var area = 0, is_trapped = true, shore_owners = Set<PlayerId>()
   var unexplored: List<Spot> = [start]
   body_numbers[flask.grid.index(start)] = number
   while unexplored.pop() is some(spot) {
     area += 1
-    if flask.grid.touches_glass(spot) { is_trapped = false }
+    if flask.grid.touches_glass(spot) or flame.covers(spot) { is_trapped = false }
     for side in Side.all {
       neighbor = flask.grid.neighbor(spot, side) else continue
       at = flask.grid.index(neighbor)

@@ -1,5 +1,4 @@
 import random
-import ./burner { Flame }
 import ./grid { Grid }
 
 const small: Grid = Grid { width: 16, height: 16 }
@@ -18,8 +17,10 @@ fn drawn(rows: [Str]) -> Flask {
   Flask(small).next(seeds, far_flame)
 }
 
+fn surveyed(flask: Flask) -> Survey { Survey(flask, far_flame) }
+
 test "a pool counts for the player who surrounds it, even with gaps at the corners" {
-  survey = Survey(drawn([
+  survey = surveyed(drawn([
     ".11....22.",
     "1..1..2..1",
     ".11...2..2",
@@ -36,13 +37,22 @@ test "a pool counts for the player who surrounds it, even with gaps at the corne
 }
 
 test "liquid that touches the glass isn't trapped" {
-  survey = Survey(drawn(["..1", "11."]))
+  survey = surveyed(drawn(["..1", "11."]))
   expect survey.pools.is_empty()
   expect survey.territory(1) == 3
 }
 
+test "liquid that the flame touches is free, whoever surrounds it" {
+  flask = drawn([".111.", "1...1", ".111."])
+  expect surveyed(flask).territory(1) == 8 + 3
+
+  survey = Survey(flask, Flame { center: Spot { x: 4, y: 1 }, radius: 1 })
+  expect survey.pools.is_empty()
+  expect survey.territory(1) == 8
+}
+
 test "a rival's seed in a pool spoils it" {
-  survey = Survey(drawn([".111.", "1.2.1", "1...1", ".111."]))
+  survey = surveyed(drawn([".111.", "1.2.1", "1...1", ".111."]))
   expect survey.pools.map(pool => (pool.area, pool.holder)) == [(5, none)]
 }
 
@@ -51,7 +61,7 @@ test "grains are listed by area" {
   late = Grain { owner: 1, origin: Spot { x: 1, y: 1 }, angle: 0 }
   var flask = Flask(small).next([early], far_flame)
   for _ in 0..3 { flask = flask.next([], far_flame) }
-  expect Survey(flask.next([late], far_flame)).grains
+  expect surveyed(flask.next([late], far_flame)).grains
     == [GrainArea { grain: early, area: 5 }, GrainArea { grain: late, area: 1 }]
 }
 
@@ -81,5 +91,5 @@ test "territory agrees with a search from every square" (luck: u32) {
     if marks.keys() is [mark] and mark.to_digit(10) is some(owner) { expected.increment(owner) }
   }
 
-  expect Survey(drawn(rows.map(row => row[..]))).territories == expected
+  expect surveyed(drawn(rows.map(row => row[..]))).territories == expected
 }
