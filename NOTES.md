@@ -5,7 +5,8 @@ SPEC.md is a short brief, so these were decided without its owner.
 
 - **Does a game ever end?** Here it doesn't. The flask and the scores last until the server stops, and nothing is saved.
 - **Who gets a square when growth arrives at exactly the same instant?** The side that it came from decides, and the favored side turns with each tick. Seeds that land on one square in one tick all bounce off, and cost nothing.
-- **What makes a pool trapped, and does it score?** It's liquid with no path to the glass. It counts as a player's territory if all the solid around it is theirs.
+- **What makes a pool trapped, and does it score?** It's liquid with no path to the glass or to the burner's flame, so the burner's wake is nobody's. It counts as a player's territory if all the solid around it is theirs.
+- **May one person play under several names?** Nothing stops it but a limit on joins from one address, and each name has its own seeds.
 
 ## Rules that must always hold
 1. A crystal grows only into liquid that adjoins it and is cool enough.
@@ -14,3 +15,18 @@ SPEC.md is a short brief, so these were decided without its owner.
 4. Melting absorbs exactly the heat that solidifying released, and no heat comes or goes except by the burner and the bath.
 5. Each tick I score the territory that I hold, and no square scores for two players.
 6. I pay for a seed only if it takes, and nobody else can spend my seeds.
+
+## Other rules that a player would notice
+- Squares adjoin only along an edge, both for growth and for the liquid of a pool.
+- A seed lands as a tick begins, so it beats growth that arrives in that tick.
+- Growth that has stalled keeps its progress, unless the square that it came from melts.
+- A grain lives on after its first square melts, and its arms still point from there.
+- Solid melts at 110 degrees, which leaves liquid at 50. Only the burner gets it that hot.
+- The burner's radius is an eighth of the flask's shorter side, and it moves a square every other tick.
+- A player may have several connections, but only one seed falling at a time.
+- Anyone may look without joining. Commands and names ignore case.
+- On a coarse map, a character shows the commonest thing in its squares other than cool liquid. Above a scale of 10 it looks at just a sample of them. Rivals are drawn by their initial, so two may look alike.
+- A list shows the top 20, and `scores` adds your own place.
+- There's room for 10,000 players. After that, a newcomer replaces the lowest scorer who holds no ground and hasn't dropped a seed for 7,200 ticks, or else is refused.
+- One address may try 100 joins an hour, and ask 100 questions a second, with bursts of 300.
+- A connection is closed after a wrong key, a line of over 256 bytes, or 30 minutes of silence without a watch. A typo doesn't close it.
