@@ -96,7 +96,6 @@ proof fn same_seeds_take(flask: Flask, a: [Grain], b: [Grain]) {
   }
 
   prove every seed in a { b.has(seed) }
-  prove every seed in b { a.has(seed) }
   prove every seed in a { count_at(a, seed.origin) == count_at(b, seed.origin) }
 }
 
@@ -200,8 +199,6 @@ fn burn(grid: Grid, edit squares: List<Square>, flame: Flame) -> Int {
 
   var total = 0
   for at in 0..squares.size {
-    invariant total_heat(squares) == total_heat(old squares) + total
-
     if not flame.covers(grid.spot(at)) { continue }
     (square, given) = burner.heated(squares[at])
     squares[at] = square

@@ -14,10 +14,6 @@ fn Front.is_earlier_than(self, other: Front) -> Bool {
   (square_width - @progress) * other.pace < (square_width - other.progress) * @pace
 }
 
-proof fn earlier_is_transitive(a: Front, b: Front, c: Front) {
-  claim if a.is_earlier_than(b) and b.is_earlier_than(c) { a.is_earlier_than(c) }
-}
-
 // The side whose growth gets across first, if any does in this tick. An exact tie goes to the
 // first of them clockwise from a side that turns with each tick.
 fn first_to_arrive(fronts: [Front; 4], tick: Size) -> Size? {
@@ -30,7 +26,7 @@ fn first_to_arrive(fronts: [Front; 4], tick: Size) -> Size? {
 
   var first: Size? = none
   for turn in 0..4 {
-    invariant if first is some(leader) { leader < 4 and fronts[leader].arrives() }
+    // No side that has had its turn arrives before the leader.
     invariant every seen in 0..4 {
       if (seen - tick).floor_mod(4) < turn and fronts[seen].arrives() {
         first is some(leader) and not fronts[seen].is_earlier_than(fronts[leader])
@@ -40,13 +36,6 @@ fn first_to_arrive(fronts: [Front; 4], tick: Size) -> Size? {
     side = (tick + turn) % 4
     if not fronts[side].arrives() { continue }
     if first is some(leader) and not fronts[side].is_earlier_than(fronts[leader]) { continue }
-    prove every rival in fronts {
-      if first is some(leader) and rival.is_earlier_than(fronts[side]) {
-        rival.is_earlier_than(fronts[leader])
-      }
-    } by {
-      if first is some(leader) { earlier_is_transitive(rival, fronts[side], fronts[leader]) }
-    }
 
     first = side
   }

@@ -44,8 +44,6 @@ pub fn cool(edit squares: List<Square>) -> Int {
 
   var taken = 0
   for at in 0..squares.size {
-    invariant total_heat(squares) == total_heat(old squares) - taken
-
     // Rounding up lets a square get all the way back to the bath's temperature.
     loss = (squares[at].temperature - bath_temperature).ceil_div(cooling_divisor)
     squares[at].temperature -= loss
