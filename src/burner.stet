@@ -25,6 +25,14 @@ pub fn Flame.covers(self, spot: Spot) -> Bool {
 pub fn heated(square: Square) -> (Square, Int) {
   claim result.1 >= 0 and result.0.heat() == square.heat() + result.1
   claim result.0.grain() == square.grain() or result.0.grain() is none
+  claim if square.is_temperate() { result.0.is_temperate() }
+
+  // Solid melts if the flame brings it to 110 degrees, and only then.
+  claim if square.is_solid() {
+    result.0.is_solid() == (square.temperature + result.1 < 110_000)
+  }
+
+  claim result.1 <= 30_000
 
   target = overheat + if square.is_solid() { melting_point } else { freezing_point }
   given = (target - square.temperature).clamp(0, flame_power)

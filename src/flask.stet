@@ -3,7 +3,7 @@ import ./burner { Flame }
 import ./grain { Grain }
 import ./grid { Grid, Side, Spot, adjoins }
 import ./growth
-import ./heat { total_heat }
+import ./heat { are_temperate, total_heat }
 import ./square { Square, bath_temperature, latent_heat }
 
 pub type Flask {
@@ -14,6 +14,7 @@ pub type Flask {
   pub readonly heat_to_bath: Int = 0,
 }
   claim @squares.size == @grid.area()
+  claim are_temperate(@squares)
   // No heat comes or goes, except by the burner and the bath.
   claim total_heat(@squares)
     == @squares.size * (bath_temperature + latent_heat) + @heat_from_burner - @heat_to_bath
@@ -101,7 +102,7 @@ proof fn same_seeds_take(flask: Flask, a: [Grain], b: [Grain]) {
 
 // The second half of a tick, in which heat moves and the flame melts.
 fn Flask.settled(self, take solidified: List<Square>, flame: Flame) -> Flask {
-  proved require has_same_heat(solidified, @squares)
+  proved require has_same_heat(solidified, @squares) and are_temperate(solidified)
 
   var squares = solidified
   proof same_heat_adds_up(squares, @squares)
@@ -120,7 +121,7 @@ fn Flask.settled(self, take solidified: List<Square>, flame: Flame) -> Flask {
 // The first half of a tick, in which crystals grow and seeds land. A seed lands as the tick begins,
 // so it beats any growth that arrives during the tick.
 fn Flask.solidified(self, seeds: [Grain]) -> List<Square> {
-  claim has_same_heat(result, @squares)
+  claim has_same_heat(result, @squares) and are_temperate(result)
   claim every seed in seeds {
     if @takes(seeds, seed) { result[@grid.index(seed.origin)] == @seeded(seed) }
   }

@@ -15,14 +15,36 @@ pub spec fn has_same_phases(a: [Square], b: [Square]) -> Bool {
   a.size == b.size and every at in 0..a.size { a[at].phase == b[at].phase }
 }
 
+pub spec fn are_temperate(squares: [Square]) -> Bool {
+  every square in squares { square.is_temperate() }
+}
+
+spec fn inflow(before: [Int], to: Int, from: Int) -> Int {
+  ((before.get(from) else 0) - (before.get(to) else 0)) / conduction_divisor
+}
+
+// A square's temperature once the first `done` squares have traded to their west and north.
+spec fn conducted(grid: Grid, before: [Int], at: Int, done: Int) -> Int {
+  (east, south) = (at + 1, at + grid.width)
+  (before.get(at) else 0)
+    + (if at < done and at % grid.width > 0 { inflow(before, at, at - 1) } else { 0 })
+    + (if at < done and at >= grid.width { inflow(before, at, at - grid.width) } else { 0 })
+    + (if east < done and east % grid.width > 0 { inflow(before, at, east) } else { 0 })
+    + (if south < done { inflow(before, at, south) } else { 0 })
+}
+
 // Every flow is worked out from the temperatures beforehand, so no direction is favored.
 pub fn conduct(grid: Grid, edit squares: List<Square>) {
   require squares.size == grid.area()
   claim total_heat(squares) == total_heat(old squares)
   claim has_same_phases(squares, old squares)
+  claim if are_temperate(old squares) { are_temperate(squares) }
 
   before = squares.map(square => square.temperature)
   for at in 0..before.size {
+    invariant has_same_phases(squares, old squares)
+    invariant every i, square in squares { square.temperature == conducted(grid, before, i, at) }
+
     if at % grid.width > 0 { trade(edit squares, before, at, at - 1) }
     if at >= grid.width { trade(edit squares, before, at, at - grid.width) }
   }
@@ -31,6 +53,11 @@ pub fn conduct(grid: Grid, edit squares: List<Square>) {
 fn trade(edit squares: List<Square>, before: [Int], a: Size, b: Size) {
   claim total_heat(squares) == total_heat(old squares)
   claim has_same_phases(squares, old squares)
+  claim every at, square in old squares {
+    squares[at].temperature
+      == square.temperature
+        + if at == a { inflow(before, a, b) } else if at == b { inflow(before, b, a) } else { 0 }
+  }
 
   flow = (before[a] - before[b]) / conduction_divisor
   squares[a].temperature -= flow
@@ -41,6 +68,7 @@ fn trade(edit squares: List<Square>, before: [Int], a: Size, b: Size) {
 pub fn cool(edit squares: List<Square>) -> Int {
   claim total_heat(squares) == total_heat(old squares) - result
   claim has_same_phases(squares, old squares)
+  claim if are_temperate(old squares) { are_temperate(squares) and result >= 0 }
 
   var taken = 0
   for at in 0..squares.size {

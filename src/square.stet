@@ -25,6 +25,9 @@ pub spec fn Square.heat(self) -> Int {
   @temperature + if @phase is :solid(_, _) { 0 } else { latent_heat }
 }
 
+// No colder than the bath, and not hot enough to melt. Every square is so between ticks.
+pub spec fn Square.is_temperate(self) -> Bool { 20_000 <= @temperature < 110_000 }
+
 pub fn Square.grain(self) -> Grain? {
   if @phase is :solid(grain, _) { grain } else { none }
 }
