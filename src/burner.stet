@@ -27,12 +27,15 @@ pub fn heated(square: Square) -> (Square, Int) {
   claim result.0.grain() == square.grain() or result.0.grain() is none
   claim if square.is_temperate() { result.0.is_temperate() }
 
-  // Solid melts if the flame brings it to 110 degrees, and only then.
-  claim if square.is_solid() {
-    result.0.is_solid() == (square.temperature + result.1 < 110_000)
-  }
-
+  // Solid melts if the flame's 30 degrees bring it to 110, and only then.
   claim result.1 <= 30_000
+  claim if square.is_solid() {
+    if square.temperature + 30_000 >= 110_000 {
+      result.0.is_just_melted()
+    } else {
+      result.0.is_solid()
+    }
+  }
 
   target = overheat + if square.is_solid() { melting_point } else { freezing_point }
   given = (target - square.temperature).clamp(0, flame_power)

@@ -60,6 +60,13 @@ spec fn Flask.is_beside(self, spot: Spot, grain: Grain) -> Bool {
   }
 }
 
+// Whether the flame's 30 degrees are enough to bring this square to 110, once heat has moved.
+spec fn Flask.melts(self, solidified: [Square], flame: Flame, at: Int) -> Bool {
+  0 <= at < @grid.area()
+    and flame.covers(@grid.spot(at))
+    and heat.settled_temperature(@grid, solidified, at) + 30_000 >= 110_000
+}
+
 // The flask one tick later, in which `seeds` land.
 pub fn Flask.next(self, seeds: [Grain], flame: Flame) -> Flask {
   // Solid keeps its grain, and so its owner, unless the flame melts it.
@@ -67,6 +74,17 @@ pub fn Flask.next(self, seeds: [Grain], flame: Flame) -> Flask {
     if square.is_solid() {
       result.squares[at].grain() == square.grain()
         or (result.squares[at].grain() is none and flame.covers(@grid.spot(at)))
+    }
+  }
+
+  // It melts just when the flame brings it to 110 degrees.
+  claim every at, square in @squares {
+    if square.is_solid() {
+      if @melts(@solidified(seeds), flame, at) {
+        result.squares[at].is_just_melted()
+      } else {
+        result.squares[at].grain() == square.grain()
+      }
     }
   }
 
@@ -103,6 +121,14 @@ proof fn same_seeds_take(flask: Flask, a: [Grain], b: [Grain]) {
 // The second half of a tick, in which heat moves and the flame melts.
 fn Flask.settled(self, take solidified: List<Square>, flame: Flame) -> Flask {
   proved require has_same_heat(solidified, @squares) and are_temperate(solidified)
+  claim result.grid == @grid and result.tick == @tick + 1
+  claim every at, square in solidified {
+    if square.is_solid() and @melts(solidified, flame, at) {
+      result.squares[at].is_just_melted()
+    } else {
+      result.squares[at].grain() == square.grain()
+    }
+  }
 
   var squares = solidified
   proof same_heat_adds_up(squares, @squares)
@@ -194,9 +220,16 @@ fn burn(grid: Grid, edit squares: List<Square>, flame: Flame) -> Int {
   claim squares.size == (old squares).size
   claim total_heat(squares) == total_heat(old squares) + result
   claim every at, square in old squares {
-    squares[at].grain() == square.grain()
-      or (squares[at].grain() is none and flame.covers(grid.spot(at)))
+    if square.is_solid()
+        and flame.covers(grid.spot(at))
+        and square.temperature + 30_000 >= 110_000 {
+      squares[at].is_just_melted()
+    } else {
+      squares[at].grain() == square.grain()
+    }
   }
+
+  claim if are_temperate(old squares) { are_temperate(squares) }
 
   var total = 0
   for at in 0..squares.size {

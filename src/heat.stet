@@ -33,12 +33,26 @@ spec fn conducted(grid: Grid, before: [Int], at: Int, done: Int) -> Int {
     + (if south < done { inflow(before, at, south) } else { 0 })
 }
 
+spec fn temperatures(squares: [Square]) -> [Int] { squares.map(square => square.temperature) }
+
+spec fn cooled(temperature: Int) -> Int {
+  temperature - (temperature - bath_temperature).ceil_div(cooling_divisor)
+}
+
+// A square's temperature after a tick of trading with its neighbors and the bath.
+pub spec fn settled_temperature(grid: Grid, squares: [Square], at: Int) -> Int {
+  cooled(conducted(grid, temperatures(squares), at, squares.size))
+}
+
 // Every flow is worked out from the temperatures beforehand, so no direction is favored.
 pub fn conduct(grid: Grid, edit squares: List<Square>) {
   require squares.size == grid.area()
   claim total_heat(squares) == total_heat(old squares)
   claim has_same_phases(squares, old squares)
   claim if are_temperate(old squares) { are_temperate(squares) }
+  claim every at, square in squares {
+    square.temperature == conducted(grid, temperatures(old squares), at, squares.size)
+  }
 
   before = squares.map(square => square.temperature)
   for at in 0..before.size {
@@ -69,6 +83,7 @@ pub fn cool(edit squares: List<Square>) -> Int {
   claim total_heat(squares) == total_heat(old squares) - result
   claim has_same_phases(squares, old squares)
   claim if are_temperate(old squares) { are_temperate(squares) and result >= 0 }
+  claim every at, square in old squares { squares[at].temperature == cooled(square.temperature) }
 
   var taken = 0
   for at in 0..squares.size {

@@ -28,6 +28,9 @@ pub spec fn Square.heat(self) -> Int {
 // No colder than the bath, and not hot enough to melt. Every square is so between ticks.
 pub spec fn Square.is_temperate(self) -> Bool { 20_000 <= @temperature < 110_000 }
 
+// Liquid with all the heat of solid at 110 degrees.
+pub spec fn Square.is_just_melted(self) -> Bool { @grain() is none and @heat() >= 110_000 }
+
 pub fn Square.grain(self) -> Grain? {
   if @phase is :solid(grain, _) { grain } else { none }
 }
