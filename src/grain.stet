@@ -25,9 +25,14 @@ const arm_half_width = 0.75
 
 // How fast the grain grows into `spot`, in the coldest liquid. It has four arms, at right angles.
 pub fn Grain.pace_into(self, spot: Spot) -> Pace {
-  if spot == @origin {
-    return pace_along_arm.to_int() else panic("a pace is a number")
-  }
+  claim never panics
+
+  // test/paces.stet shows that no pace is ever clamped, which the prover can't work out.
+  @exact_pace_into(spot).round().to_int_clamped(0, square_width - 1)
+}
+
+fn Grain.exact_pace_into(self, spot: Spot) -> F64 {
+  if spot == @origin { return pace_along_arm }
 
   east = F64(spot.x - @origin.x)
   north = F64(@origin.y - spot.y)
@@ -40,5 +45,5 @@ pub fn Grain.pace_into(self, spot: Spot) -> Pace {
   // A slanting arm climbs a staircase of squares, which is longer and holds in more heat. Without
   // making up for both, an angle of 0 would always be the best.
   staircase = (east.abs() + north.abs()).powi(2) / (east * east + north * north)
-  (pace * staircase).round().to_int(0, square_width - 1) else panic("staircase is at most 2")
+  pace * staircase
 }

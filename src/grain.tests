@@ -17,3 +17,7 @@ test "angles turn counterclockwise on the map" { expect pace(30, 26, 15) > 10 * 
 test "any grain can grow into any square" (grain: Grain, spot: Spot) {
   expect 250 <= grain.pace_into(spot) <= 7000
 }
+
+test "a quarter turn changes no pace" (grain: Grain, spot: Spot) {
+  expect Grain { ..grain, angle: grain.angle % 90 }.pace_into(spot) == grain.pace_into(spot)
+}
