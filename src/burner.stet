@@ -1,6 +1,6 @@
 // The burner, which wanders under the flask and melts what it passes.
 import random
-import ./grid { Grid, Spot }
+import ./grid { Coordinate, Grid, Spot }
 import ./square { Square, degree, freezing_point, melting_point }
 
 const ticks_per_step = 2
@@ -15,10 +15,11 @@ const overheat = 5 * degree
 // thorough, and fewer would make it erratic.
 const goal_candidates = 8
 
-pub data Flame { center: Spot, radius: Int }
+pub data Flame { center: Spot, radius: Coordinate }
 
 pub fn Flame.covers(self, spot: Spot) -> Bool {
-  (spot.x - @center.x).pow(2) + (spot.y - @center.y).pow(2) <= @radius.pow(2)
+  (east, south) = (spot.x - @center.x, spot.y - @center.y)
+  east * east + south * south <= @radius * @radius
 }
 
 // A square after a tick in the flame, and the heat that the flame gave it.

@@ -1,5 +1,6 @@
 // The flask, and what happens in it during one tick.
 import ./burner { Flame }
+import ./counter
 import ./grain { Grain }
 import ./grid { Grid, Side, Spot, adjoins }
 import ./growth
@@ -36,6 +37,8 @@ pub fn Flask.new(grid: Grid) -> Flask {
 
 pub fn Flask.at(self, spot: Spot) -> read Square { @squares[@grid.index(spot)] }
 
+pub fn Flask.next_tick(self) -> Size { counter.tick_after(@tick) }
+
 pub type Landing = took | on_solid | too_warm | collided
 
 // What becomes of a seed at `spot`, when `seeds` are all that land in the next tick.
@@ -69,6 +72,8 @@ spec fn Flask.melts(self, solidified: [Square], flame: Flame, at: Int) -> Bool {
 
 // The flask one tick later, in which `seeds` land.
 pub fn Flask.next(self, seeds: [Grain], flame: Flame) -> Flask {
+  require seeds.all(seed => @grid.has(seed.origin))
+
   // Solid keeps its grain, and so its owner, unless the flame melts it.
   claim every at, square in @squares {
     if square.is_solid() {
@@ -95,12 +100,14 @@ pub fn Flask.next(self, seeds: [Grain], flame: Flame) -> Flask {
     }
   }
 
+  claim never panics except [counter.add, counter.tick_after]
+
   @settled(@solidified(seeds), flame)
 }
 
 // It makes no difference in what order the seeds of one tick were dropped.
 pub proof fn order_is_ignored(flask: Flask, a: [Grain], b: [Grain], flame: Flame) {
-  require is_permutation(a, b)
+  require is_permutation(a, b), a.all(seed => flask.grid.has(seed.origin))
   claim if flask.next(a, flame) returns one {
     if flask.next(b, flame) returns other { identical(one, other) }
   }
@@ -138,9 +145,9 @@ fn Flask.settled(self, take solidified: List<Square>, flame: Flame) -> Flask {
   Flask {
     grid: @grid,
     squares,
-    tick: @tick + 1,
-    heat_from_burner: @heat_from_burner + from_burner,
-    heat_to_bath: @heat_to_bath + to_bath,
+    tick: @next_tick(),
+    heat_from_burner: counter.add(@heat_from_burner, from_burner),
+    heat_to_bath: counter.add(@heat_to_bath, to_bath),
   }
 }
 
@@ -177,7 +184,7 @@ fn Flask.takes(self, seeds: [Grain], seed: Grain) -> Bool { @landing(seeds, seed
 fn Flask.seeded(self, seed: Grain) -> Square {
   require @at(seed.origin).can_freeze()
 
-  @at(seed.origin).frozen(seed, @tick + 1)
+  @at(seed.origin).frozen(seed, @next_tick())
 }
 
 // Every square is worked out from the flask as the tick began, so the order of the squares can't
@@ -195,7 +202,7 @@ fn Flask.grown(self) -> List<Square> {
   for at, square in @squares {
     if square.is_solid() { continue }
     spot = @grid.spot(at)
-    squares[at] = growth.grow_into(square, spot, @grains_around(spot), @tick + 1)
+    squares[at] = growth.grow_into(square, spot, @grains_around(spot), @next_tick())
   }
 
   squares

@@ -45,6 +45,7 @@ fn first_to_arrive(fronts: [Front; 4], tick: Size) -> Size? {
 
 // Growth slows as the liquid warms, and stalls at the freezing point.
 fn slowed(pace: Pace, temperature: Int) -> Pace {
+  proved require temperature >= bath_temperature
   claim if temperature >= freezing_point { result == 0 }
 
   if temperature >= freezing_point { return 0 }
@@ -53,6 +54,8 @@ fn slowed(pace: Pace, temperature: Int) -> Pace {
 
 // The square at `spot` after one tick of growth from the grains on its four sides.
 pub fn grow_into(square: Square, spot: Spot, around: [Grain?; 4], tick: Size) -> Square {
+  proved require square.is_temperate()
+  claim never panics
   claim result.heat() == square.heat()
   claim if square.is_solid() { result == square }
   claim if not square.is_solid() and result.is_solid() {

@@ -1,6 +1,6 @@
 // How heat moves: from square to square, and out into the bath that the flask stands in.
-import ./grid { Grid }
-import ./square { Square, bath_temperature }
+import ./grid { Grid, max_length }
+import ./square { Square, bath_temperature, melting_point }
 
 // Each tick, adjoining squares trade this fraction of their difference. Under 4, temperatures
 // would overshoot and swing.
@@ -80,13 +80,17 @@ fn trade(edit squares: List<Square>, before: [Int], a: Size, b: Size) {
 
 // Returns the heat that the bath took.
 pub fn cool(edit squares: List<Square>) -> Int {
+  proved require squares.size <= max_length * max_length and are_temperate(squares)
+  claim never panics
   claim total_heat(squares) == total_heat(old squares) - result
   claim has_same_phases(squares, old squares)
-  claim if are_temperate(old squares) { are_temperate(squares) and result >= 0 }
+  claim are_temperate(squares) and result >= 0
   claim every at, square in old squares { squares[at].temperature == cooled(square.temperature) }
 
   var taken = 0
   for at in 0..squares.size {
+    invariant 0 <= taken <= at * melting_point
+
     // Rounding up lets a square get all the way back to the bath's temperature.
     loss = (squares[at].temperature - bath_temperature).ceil_div(cooling_divisor)
     squares[at].temperature -= loss
