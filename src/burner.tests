@@ -45,3 +45,14 @@ test "the burner mostly heads for old ground" {
 
   expect northward >= 90
 }
+
+// The flask's claims take the flame's shape from `covers`.
+test "the flame is a disk" {
+  flame = Flame { center: Spot { x: 4, y: 3 }, radius: 2 }
+  rows = List.filled_by(7, y => {
+    List.filled_by(8, x => if flame.covers(Spot { x, y }) { "*" } else { "." }).join("")
+  })
+
+  expect rows
+    == ["........", "....*...", "...***..", "..*****.", "...***..", "....*...", "........"]
+}

@@ -3,9 +3,9 @@ import ./burner { Flame }
 import ./counter
 import ./grain { Grain }
 import ./grid { Grid, Side, Spot, adjoins }
-import ./growth
+import ./growth { Race }
 import ./heat { are_temperate, total_heat }
-import ./square { Square, bath_temperature, latent_heat }
+import ./square { Phase, Square, bath_temperature, latent_heat }
 
 pub type Flask {
   pub readonly grid: Grid,
@@ -43,6 +43,12 @@ pub type Landing = took | on_solid | too_warm | collided
 
 // What becomes of a seed at `spot`, when `seeds` are all that land in the next tick.
 pub fn Flask.landing(self, seeds: [Grain], spot: Spot) -> Landing {
+  require @grid.has(spot)
+  claim never panics
+  claim every seed in seeds {
+    if seed.origin == spot { (result is :took) == @should_take(seeds, seed) }
+  }
+
   square = @at(spot)
   if square.is_solid() { return :on_solid }
   if not square.can_freeze() { return :too_warm }
@@ -63,9 +69,42 @@ spec fn Flask.is_beside(self, spot: Spot, grain: Grain) -> Bool {
   }
 }
 
+// Returns none for liquid, and beyond the glass.
+spec fn Flask.grain_at(self, x: Int, y: Int) -> Grain? {
+  if not (0 <= x < @grid.width and 0 <= y < @grid.height) { return none }
+  (try @squares.get(y * @grid.width + x)).grain()
+}
+
+// The next tick's race for a square, among all the grains that share an edge with it.
+spec fn Flask.race(self, square: Square, spot: Spot) -> Race {
+  Spot { x, y } = spot
+  around = [@grain_at(x, y - 1), @grain_at(x + 1, y), @grain_at(x, y + 1), @grain_at(x - 1, y)]
+  Race { square, spot, around, tick: @tick + 1 }
+}
+
+// If this square is liquid, its race leaves it in `phase`.
+spec fn Flask.races_to(self, at: Int, phase: Phase) -> Bool {
+  opaque
+
+  square = @squares.get(at) else return false
+  square.is_solid() or @race(square, @grid.spot(at)).leads_to(phase)
+}
+
+spec fn Flask.is_seeded(self, seeds: [Grain], at: Int) -> Bool {
+  any seed in seeds { @is_sown(seeds, at, seed) and @should_take(seeds, seed) }
+}
+
+// The seed lands alone, in cool liquid.
+pub spec fn Flask.should_take(self, seeds: [Grain], seed: Grain) -> Bool {
+  @grid.has(seed.origin)
+    and @at(seed.origin).can_freeze()
+    and seeds.count(other => other.origin == seed.origin) == 1
+}
+
 // Whether the flame's 30 degrees are enough to bring this square to 110, once heat has moved.
 spec fn Flask.melts(self, solidified: [Square], flame: Flame, at: Int) -> Bool {
-  0 <= at < @grid.area()
+  0 <= at < solidified.size <= @grid.area()
+    and solidified[at].is_solid()
     and flame.covers(@grid.spot(at))
     and heat.settled_temperature(@grid, solidified, at) + 30_000 >= 110_000
 }
@@ -100,6 +139,27 @@ pub fn Flask.next(self, seeds: [Grain], flame: Flame) -> Flask {
     }
   }
 
+  // A seed that lands alone in cool liquid gets its square, though the flame may melt it at once.
+  claim every seed in seeds {
+    if @should_take(seeds, seed) {
+      at = @grid.index(seed.origin)
+      result.squares[at].grain() == if @melts(@solidified(seeds), flame, at) { none } else { seed }
+    }
+  }
+
+  // Any other liquid goes to the growth that arrives first, with the same exception. If none
+  // arrives, it stays liquid, and the growth on each side moves on at its pace.
+  claim every at, square in @squares {
+    if not square.is_solid() and not @is_seeded(seeds, at) {
+      if @melts(@solidified(seeds), flame, at) {
+        @races_to(at, @solidified(seeds)[at].phase) and result.squares[at].is_just_melted()
+      } else {
+        @races_to(at, result.squares[at].phase)
+      }
+    }
+  }
+
+  claim result.grid == @grid and result.tick == @tick + 1
   claim never panics except [counter.add, counter.tick_after]
 
   @settled(@solidified(seeds), flame)
@@ -130,10 +190,10 @@ fn Flask.settled(self, take solidified: List<Square>, flame: Flame) -> Flask {
   proved require has_same_heat(solidified, @squares) and are_temperate(solidified)
   claim result.grid == @grid and result.tick == @tick + 1
   claim every at, square in solidified {
-    if square.is_solid() and @melts(solidified, flame, at) {
+    if @melts(solidified, flame, at) {
       result.squares[at].is_just_melted()
     } else {
-      result.squares[at].grain() == square.grain()
+      result.squares[at].phase == square.phase
     }
   }
 
@@ -171,6 +231,8 @@ fn Flask.solidified(self, seeds: [Grain]) -> List<Square> {
       or any seed in seeds { @takes(seeds, seed) and @grid.index(seed.origin) == at }
   }
 
+  claim every at in 0..result.size { @is_seeded(seeds, at) or @races_to(at, result[at].phase) }
+
   var squares = @grown()
   for seed in seeds {
     if @takes(seeds, seed) { squares[@grid.index(seed.origin)] = @seeded(seed) }
@@ -198,17 +260,33 @@ fn Flask.grown(self) -> List<Square> {
         and @is_beside(@grid.spot(at), grain))
   }
 
+  claim every at in 0..@squares.size { @races_to(at, result[at].phase) }
+
   var squares = copy @squares
   for at, square in @squares {
     if square.is_solid() { continue }
-    spot = @grid.spot(at)
-    squares[at] = growth.grow_into(square, spot, @grains_around(spot), @next_tick())
+    squares[at] = @grown_at(at)
   }
 
   squares
 }
 
+fn Flask.grown_at(self, at: Size) -> Square {
+  proved require at < @squares.size and not @squares[at].is_solid()
+  claim result.heat() == @squares[at].heat()
+  claim if result.grain() is some(grain) {
+    @squares[at].can_freeze() and @is_beside(@grid.spot(at), grain)
+  }
+
+  claim @races_to(at, result.phase)
+
+  spot = @grid.spot(at)
+  growth.grow_into(@squares[at], spot, @grains_around(spot), @next_tick())
+}
+
 fn Flask.grains_around(self, spot: Spot) -> [Grain?; 4] {
+  claim result == @race(Square {}, spot).around
+
   [
     @grain_beside(spot, :north),
     @grain_beside(spot, :east),
@@ -232,7 +310,7 @@ fn burn(grid: Grid, edit squares: List<Square>, flame: Flame) -> Int {
         and square.temperature + 30_000 >= 110_000 {
       squares[at].is_just_melted()
     } else {
-      squares[at].grain() == square.grain()
+      squares[at].phase == square.phase
     }
   }
 

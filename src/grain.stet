@@ -47,3 +47,8 @@ fn Grain.exact_pace_into(self, spot: Spot) -> F64 {
   staircase = (east.abs() + north.abs()).powi(2) / (east * east + north * north)
   pace * staircase
 }
+
+// Players are numbered in the order that they join, and that gives no grain a better pace.
+pub proof fn owner_is_ignored(grain: Grain, owner: PlayerId, spot: Spot) {
+  claim Grain { ..grain, owner }.pace_into(spot) == grain.pace_into(spot)
+}

@@ -1,7 +1,54 @@
 // The race for one liquid square, among the crystals that adjoin it.
 import ./grain { Grain, Pace, square_width }
 import ./grid { Spot }
-import ./square { Progress, Square, bath_temperature, freezing_point }
+import ./square { Phase, Progress, Square, bath_temperature, freezing_point }
+
+// The rules of the race, for claims. They're written apart from the code that they judge.
+pub spec data Race { square: Square, spot: Spot, around: [Grain?; 4], tick: Int }
+
+type SideNumber = Int where 0 <= it < 4
+
+// How far a side's growth has yet to go. It starts again if the square that it came from melts.
+spec fn Race.distance(self, side: SideNumber) -> Int {
+  :liquid(progress) = @square.phase else return square_width
+  if @around[side] is none { square_width } else { square_width - progress[side] }
+}
+
+// A grain has its full pace at 20 degrees, and none at 50.
+spec fn Race.pace(self, side: SideNumber) -> Int {
+  grain = @around[side] else return 0
+  grain.pace_into(@spot) * max(50_000 - @square.temperature, 0) / 30_000
+}
+
+spec fn Race.gets_across(self, side: SideNumber) -> Bool { @pace(side) >= @distance(side) }
+
+// The shorter time wins. In an exact tie, it's the first clockwise from the tick's favored side.
+spec fn Race.beats(self, side: SideNumber, rival: SideNumber) -> Bool {
+  lead = @distance(rival) * @pace(side) - @distance(side) * @pace(rival)
+  lead > 0 or (lead == 0 and (side - @tick).floor_mod(4) <= (rival - @tick).floor_mod(4))
+}
+
+spec fn Race.is_won_by(self, grain: Grain) -> Bool {
+  any side in 0..4 {
+    @around[side] == grain and @gets_across(side) and every rival in 0..4 { @beats(side, rival) }
+  }
+}
+
+// No side gets across, and each is nearer by its pace.
+spec fn Race.goes_on_with(self, progress: [Progress; 4]) -> Bool {
+  every side in 0..4 {
+    not @gets_across(side) and square_width - progress[side] == @distance(side) - @pace(side)
+  }
+}
+
+pub spec fn Race.leads_to(self, phase: Phase) -> Bool {
+  opaque
+
+  match phase {
+    :solid(grain, _) => @is_won_by(grain)
+    :liquid(progress) => @goes_on_with(progress)
+  }
+}
 
 // One neighbor's growth across the square. It doesn't say whose it is, so the race can't depend on
 // that.
@@ -22,6 +69,12 @@ fn first_to_arrive(fronts: [Front; 4], tick: Size) -> Size? {
     side < 4
       and fronts[side].arrives()
       and every rival in fronts { not rival.is_earlier_than(fronts[side]) }
+  }
+
+  claim every rival in 0..4 {
+    if result is some(side) and (rival - tick).floor_mod(4) < (side - tick).floor_mod(4) {
+      fronts[side].is_earlier_than(fronts[rival])
+    }
   }
 
   var first: Size? = none
@@ -57,6 +110,7 @@ pub fn grow_into(square: Square, spot: Spot, around: [Grain?; 4], tick: Size) ->
   proved require square.is_temperate()
   claim never panics
   claim result.heat() == square.heat()
+  claim if not square.is_solid() { Race { square, spot, around, tick }.leads_to(result.phase) }
   claim if square.is_solid() { result == square }
   claim if not square.is_solid() and result.is_solid() {
     square.can_freeze() and any side in 0..4 { around[side] == result.grain() }
@@ -74,7 +128,15 @@ pub fn grow_into(square: Square, spot: Spot, around: [Grain?; 4], tick: Size) ->
     }
   }
 
+  spec race = Race { square, spot, around, tick }
+  prove every side in 0..4 {
+    fronts[side].pace == race.pace(side)
+      and square_width - fronts[side].progress == race.distance(side)
+  }
+
   if first_to_arrive(fronts, tick) is some(side) {
+    prove every rival in 0..4 { race.beats(side, rival) }
+    prove race.gets_across(side)
     return square.frozen(around[side] else panic("only a grain has a pace"), tick)
   }
 
