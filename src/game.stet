@@ -2,10 +2,11 @@
 import shared_state { SharedState, Table, Visitor }
 import ./burner { Burner }
 import ./flask { Flask, Landing }
+import ./flood { Body }
 import ./grain { Grain, PlayerId }
 import ./grid { Grid, Spot }
 import ./roster { Name, Player, Roster }
-import ./survey { Body, Survey }
+import ./survey { Survey }
 
 pub shared port Shared = SharedState<Game>
 

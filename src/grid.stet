@@ -1,6 +1,7 @@
 // The flask's geometry. Squares are numbered row by row, from the north-west corner.
 
 pub const max_length = 1000
+pub const max_area = max_length * max_length
 
 pub type Length = Int where 16 <= it <= max_length
 pub type Coordinate = Int where 0 <= it < max_length
@@ -21,6 +22,7 @@ pub fn Grid.has(self, spot: Spot) -> Bool { spot.x < @width and spot.y < @height
 pub fn Grid.index(self, spot: Spot) -> Size {
   require @has(spot)
   claim result < @area()
+  claim result % @width == spot.x and result / @width == spot.y
 
   spot.y * @width + spot.x
 }
@@ -41,6 +43,30 @@ pub table Side | dx: Int | dy: Int {
 
 // Squares adjoin if they share an edge. A corner isn't enough.
 pub spec fn adjoins(a: Spot, b: Spot) -> Bool { (a.x - b.x).abs() + (a.y - b.y).abs() == 1 }
+
+// The same, of two squares' numbers.
+pub spec fn Grid.are_neighbors(self, a: Int, b: Int) -> Bool {
+  opaque
+
+  0 <= a < @area() and 0 <= b < @area() and adjoins(@spot(a), @spot(b))
+}
+
+pub proof fn neighbors_are_mutual(grid: Grid, a: Int, b: Int) {
+  about grid.are_neighbors(a, b)
+  claim grid.are_neighbors(a, b) == grid.are_neighbors(b, a)
+}
+
+// A square's four sides lead to all of its neighbors, and to nothing else.
+pub proof fn sides_lead_to_neighbors(grid: Grid, spot: Spot, at: Size) {
+  require grid.has(spot), at < grid.area()
+  claim grid.are_neighbors(grid.index(spot), at) == any side in Side.all {
+    grid.neighbor(spot, side) is some(other) and grid.index(other) == at
+  }
+
+  prove grid.spot(grid.index(spot)) == spot
+  prove adjoins(spot, grid.spot(at))
+    == any side in Side.all { grid.neighbor(spot, side) == grid.spot(at) }
+}
 
 // Returns none at the glass.
 pub fn Grid.neighbor(self, spot: Spot, side: Side) -> Spot? {

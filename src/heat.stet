@@ -1,5 +1,5 @@
 // How heat moves: from square to square, and out into the bath that the flask stands in.
-import ./grid { Grid, max_length }
+import ./grid { Grid, max_area }
 import ./square { Square, bath_temperature, melting_point }
 
 // Each tick, adjoining squares trade this fraction of their difference. Under 4, temperatures
@@ -80,7 +80,7 @@ fn trade(edit squares: List<Square>, before: [Int], a: Size, b: Size) {
 
 // Returns the heat that the bath took.
 pub fn cool(edit squares: List<Square>) -> Int {
-  proved require squares.size <= max_length * max_length and are_temperate(squares)
+  proved require squares.size <= max_area and are_temperate(squares)
   claim never panics
   claim total_heat(squares) == total_heat(old squares) - result
   claim has_same_phases(squares, old squares)

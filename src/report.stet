@@ -2,11 +2,11 @@
 import ./chart { Focus, Layer, grain_marks }
 import ./command { Query }
 import ./flask { Landing }
+import ./flood { Body }
 import ./game { Game }
 import ./grain { Grain, PlayerId }
 import ./grid { Spot }
 import ./square { degree, freezing_point }
-import ./survey { Body }
 
 const max_listed = 20
 

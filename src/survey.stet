@@ -1,17 +1,10 @@
 // Maps the flask's grains and trapped pools, and works out who holds what.
 import ./burner { Flame }
 import ./flask { Flask }
+import ./flood { Body, find_bodies, is_right_holder }
 import ./grain { Grain, PlayerId }
-import ./grid { Side, Spot }
-
-// A connected body of liquid. It's a trapped pool unless it touches the glass or the flame. Without
-// the flame's exception, melted ground would go on scoring for whoever surrounds it.
-pub data Body {
-  start: Spot,  // its first square in reading order
-  area: Size,
-  is_trapped: Bool,
-  holder: PlayerId?,  // the owner of all the solid around a trapped pool, if there's just one
-}
+import ./grid { max_area }
+import ./territory { Enclosure, ground_held, holds, owner_at, owns_solid }
 
 pub data GrainArea { grain: Grain, area: Size }
 
@@ -24,14 +17,18 @@ pub type Survey {
 }
 
 pub fn Survey.new(flask: Flask, flame: Flame) -> Survey {
-  var bodies = List<Body>(), body_numbers = List<Size?>()
-  body_numbers.grow_to(flask.squares.size, none)
-  for at, square in flask.squares {
-    if not square.is_solid() and body_numbers[at] is none {
-      bodies.push(explore(flask, flame, flask.grid.spot(at), bodies.size, edit body_numbers))
-    }
+  claim never panics
+  claim terminates
+  claim every player: PlayerId {
+    result.territory(player) == ground_held(flask, flame, player)
   }
 
+  claim every player: PlayerId { result.territories.has(player) == owns_solid(flask, player) }
+
+  // No square counts twice.
+  claim result.territories.values().sum() <= flask.grid.area()
+
+  (bodies, body_numbers) = find_bodies(flask, flame)
   holders = List.filled_by(flask.squares.size, at => {
     if body_numbers[at] is some(number) {
       bodies[number].holder
@@ -39,6 +36,13 @@ pub fn Survey.new(flask: Flask, flame: Flame) -> Survey {
       flask.squares[at].grain()?.owner
     }
   })
+
+  prove every player: PlayerId {
+    holders.count(holder => holder == player) == ground_held(flask, flame, player)
+      and holders.has(player) == owns_solid(flask, player)
+  } by {
+    holders_are_right(flask, flame, holders, player)
+  }
 
   pools = bodies.filter(body => body.is_trapped).sorted_by(pool => -pool.area)
   Survey { bodies, body_numbers, pools, grains: measure_grains(flask), territories: tally(holders) }
@@ -52,40 +56,14 @@ pub fn Survey.pool_at(self, at: Size) -> Body? {
 
 pub fn Survey.territory(self, player: PlayerId) -> Int { @territories.get(player) else 0 }
 
-// Gives `number` to all the liquid that's connected to `start`.
-fn explore(
-  flask: Flask,
-  flame: Flame,
-  start: Spot,
-  number: Size,
-  edit body_numbers: List<Size?>,
-) -> Body {
-  var area = 0, is_trapped = true, shore_owners = Set<PlayerId>()
-  var unexplored: List<Spot> = [start]
-  body_numbers[flask.grid.index(start)] = number
-  while unexplored.pop() is some(spot) {
-    area += 1
-    if flask.grid.touches_glass(spot) or flame.covers(spot) { is_trapped = false }
-    for side in Side.all {
-      neighbor = flask.grid.neighbor(spot, side) else continue
-      at = flask.grid.index(neighbor)
-      if body_numbers[at] is not none { continue }
-      if flask.squares[at].grain() is some(grain) {
-        shore_owners.add(grain.owner)
-      } else {
-        body_numbers[at] = number
-        unexplored.push(neighbor)
-      }
-    }
-  }
-
-  holder = if is_trapped and shore_owners.keys() is [owner] { owner } else { none }
-  Body { start, area, is_trapped, holder }
-}
-
 fn measure_grains(flask: Flask) -> List<GrainArea> {
+  claim never panics
+
   var areas = Map<Grain, Int>()
-  for run in flask.squares.chunks_by(square => square.grain()) {
+  runs = flask.squares.chunks_by(square => square.grain())
+  for done, run in runs {
+    invariant areas.size <= done and every _, area in areas { 0 <= area <= done * max_area }
+
     if run[0].grain() is some(grain) { areas.get_or_insert(grain, 0) += run.size }
   }
 
@@ -98,6 +76,8 @@ fn tally(holders: [PlayerId?]) -> Map<PlayerId, Int> {
     (result.get(player) else 0) == holders.count(holder => holder == player)
   }
 
+  claim every player: PlayerId { result.has(player) == holders.has(player) }
+
   // No square counts twice.
   claim result.values().sum() <= holders.size
 
@@ -107,4 +87,35 @@ fn tally(holders: [PlayerId?]) -> Map<PlayerId, Int> {
   }
 
   counts
+}
+
+// What the search shows of each square, and of its neighbors, adds up to the rule for territory.
+proof fn holders_are_right(flask: Flask, flame: Flame, holders: [PlayerId?], player: PlayerId) {
+  require holders.size == flask.squares.size
+  require every at, holder in holders {
+    if owner_at(flask, at) is none {
+      is_right_holder(flask, flame, at, holder)
+    } else {
+      holder == owner_at(flask, at)
+    }
+  }
+
+  require every at in 0..holders.size {
+    every other in 0..holders.size {
+      if flask.grid.are_neighbors(at, other)
+          and owner_at(flask, at) is none
+          and owner_at(flask, other) is none {
+        holders[at] == holders[other]
+      }
+    }
+  }
+
+  claim holders.count(holder => holder == player) == ground_held(flask, flame, player)
+  claim holders.has(player) == owns_solid(flask, player)
+
+  // All the liquid that's given to the player is one enclosure.
+  inside =
+    range_list(0, holders.size).map(at => owner_at(flask, at) is none and holders[at] == player)
+  prove Enclosure { player, inside }.is_real(flask, flame)
+  prove every at in 0..holders.size { (holders[at] == player) == holds(flask, flame, at, player) }
 }

@@ -1,5 +1,5 @@
 import random
-import ./grid { Grid }
+import ./grid { Grid, Spot }
 
 const small: Grid = Grid { width: 16, height: 16 }
 const far_flame: Flame = Flame { center: Spot { x: 999, y: 999 }, radius: 1 }
