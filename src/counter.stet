@@ -2,4 +2,4 @@
 
 pub fn add(total: Int, more: Int) -> Int { total + more }
 
-pub fn tick_after(tick: Size) -> Size { tick + 1 }
+pub fn tick_after(tick: Size, ticks: Size) -> Size { tick + ticks }

@@ -37,7 +37,7 @@ pub fn Flask.new(grid: Grid) -> Flask {
 
 pub fn Flask.at(self, spot: Spot) -> read Square { @squares[@grid.index(spot)] }
 
-pub fn Flask.next_tick(self) -> Size { counter.tick_after(@tick) }
+pub fn Flask.next_tick(self) -> Size { counter.tick_after(@tick, 1) }
 
 pub type Landing = took | on_solid | too_warm | collided
 

@@ -7,6 +7,7 @@ import ./grain { Grain, PlayerId }
 import ./grid { Grid, Spot }
 import ./roster { Name, Player, Roster }
 import ./survey { Survey }
+import ./territory { ground_held, owns_solid }
 
 pub shared port Shared = SharedState<Game>
 
@@ -14,6 +15,7 @@ pub shared port Shared = SharedState<Game>
 data Drop { seed: Grain, landing: Landing? = none }
 
 pub type DropId = Int
+type Drops = Table<DropId, Drop>
 
 // Each change copies this record, so its large parts are Frozen or in tables.
 pub type Game {
@@ -21,8 +23,36 @@ pub type Game {
   pub readonly survey: Frozen<Survey>,
   pub readonly burner: Burner,
   pub readonly roster: Roster = Roster(),
-  drops: Table<DropId, Drop> = Table(),
+  drops: Drops = Table(),
   next_drop_id: DropId = 0,
+}
+  // Whoever has solid has a territory, and is on the roster.
+  claim every id: PlayerId {
+    if owns_solid(@flask.value, id) { @survey.territories.has(id) and @roster.get(id) is not none }
+  }
+  claim every id: DropId {
+    if @drops.has(id) { id < @next_drop_id }
+  }
+  claim are_payable(@drops, @roster, @flask.value)
+
+spec fn falling_seed(drops: Drops, id: DropId) -> Grain? {
+  drop = try drops.get(id)
+  if drop.landing is none { drop.seed } else { none }
+}
+
+// Each falling seed is over the flask, and is the only one of a player who can pay for it.
+spec fn are_payable(drops: Drops, roster: Roster, flask: Flask) -> Bool {
+  every id: DropId {
+    if falling_seed(drops, id) is some(seed) {
+      flask.grid.has(seed.origin)
+        and roster.get(seed.owner) is some(player)
+        and player.pouch.seeds(flask.tick) > 0
+        and not player.has_lapsed(flask.tick)
+        and every other: DropId {
+          other == id or falling_seed(drops, other)?.owner != seed.owner
+        }
+    }
+  }
 }
 
 pub fn Game.new(grid: Grid, luck: Int) -> Game {
@@ -76,13 +106,14 @@ pub fn Game.seeds_left(self, id: PlayerId) -> Int { @player(id).pouch.seeds(@fla
 // Seeds wait for the next tick and land together, so being quicker within a tick gains nothing.
 pub fn Game.drop(edit self, seed: Grain) -> DropId {
   @check_inside(seed.origin)
-  if @seeds_left(seed.owner) == 0 { fail Refusal.no_seeds }
+  if @seeds_left(seed.owner) <= 0 { fail Refusal.no_seeds }
 
   // Seeds are paid for as they take, so two that were falling could spend the same one.
   if @drops.any((_, drop) => drop.landing is none and drop.seed.owner == seed.owner) {
     fail Refusal.already_falling
   }
 
+  prove every other: DropId { falling_seed(@drops, other)?.owner != seed.owner }
   @roster.note_play(seed.owner, @flask.tick)
   id = @next_drop_id
   @next_drop_id += 1
@@ -94,17 +125,147 @@ pub fn Game.landing(self, id: DropId) -> Landing? { @drops.at(id).landing }
 
 pub fn Game.forget_drop(edit self, id: DropId) { @drops.remove(id) }
 
-pub fn Game.advance(edit self) {
-  falling = @drops.keys_where((_, drop) => drop.landing is none)
-  seeds = falling.map(id => @drops.at(id).seed)
-  for id in falling {
-    edit drop = @drops.at_to_edit(id)
-    drop.landing = @flask.landing(seeds, drop.seed.origin)
-    if drop.landing == :took { @roster.spend_seed(drop.seed.owner, @flask.tick + 1) }
+fn falling_ids(drops: Drops) -> List<DropId> {
+  claim never panics
+  claim every id: DropId { result.has(id) == (falling_seed(drops, id) is not none) }
+  claim every j in 0..result.size {
+    every i in 0..j { result[i] != result[j] }
   }
 
+  ids = drops.keys_where((_, drop) => drop.landing is none)
+  prove every id in ids { drops.get(id) is some(drop) and drop.landing is none }
+  prove every id: DropId {
+    if drops.get(id) is some(drop) and drop.landing is none { ids.has(id) }
+  }
+
+  // No key repeats, but a proof can only tell that of a Set.
+  Set.of(ids).keys()
+}
+
+fn Game.falling_seeds(self) -> List<Grain> {
+  claim never panics
+  claim result.size == falling_ids(@drops).size
+  claim every at, id in falling_ids(@drops) { falling_seed(@drops, id) == result[at] }
+
+  falling_ids(@drops).map(id => @drops.at(id).seed)
+}
+
+// The drops that are `done` have their landings, and the others are as they were.
+spec fn have_landed(
+  done: [DropId],
+  before: Drops,
+  after: Drops,
+  flask: Flask,
+  seeds: [Grain],
+) -> Bool {
+  every id: DropId {
+    if done.has(id) and falling_seed(before, id) is some(seed) {
+      after.get(id)?.landing is some(landing)
+        and (landing is :took) == flask.should_take(seeds, seed)
+    } else {
+      after.get(id) == before.get(id)
+    }
+  }
+}
+
+spec fn owes_seed(
+  owner: PlayerId,
+  done: [DropId],
+  drops: Drops,
+  flask: Flask,
+  seeds: [Grain],
+) -> Bool {
+  any id in done {
+    falling_seed(drops, id) is some(seed) and seed.owner == owner and flask.should_take(seeds, seed)
+  }
+}
+
+// Tells each falling seed how it landed, and charges for those that took.
+fn land(edit drops: Drops, edit roster: Roster, flask: Flask, seeds: [Grain]) {
+  proved require are_payable(drops, roster, flask)
+  proved require every id: DropId {
+    if falling_seed(drops, id) is some(seed) { seeds.has(seed) }
+  }
+
+  claim never panics except [counter.tick_after]
+  claim have_landed(falling_ids(old drops), old drops, drops, flask, seeds)
+  claim every owner: PlayerId {
+    owes = owes_seed(owner, falling_ids(old drops), old drops, flask, seeds)
+    roster.has_paid(old roster, owner, owes, flask.tick + 1)
+  }
+
+  ids = falling_ids(drops)
+  for done, id in ids {
+    invariant have_landed(ids[..done], old drops, drops, flask, seeds)
+    invariant every owner: PlayerId {
+      owes = owes_seed(owner, ids[..done], old drops, flask, seeds)
+      roster.has_paid(old roster, owner, owes, flask.tick + 1)
+    }
+
+    edit drop = drops.at_to_edit(id)
+    drop.landing = flask.landing(seeds, drop.seed.origin)
+    if drop.landing == :took { roster.spend_seed(drop.seed.owner, flask.next_tick()) }
+  }
+}
+
+pub fn Game.advance(edit self) {
+  spec before = old self
+  spec flame = before.burner.flame
+
+  // The flask has one tick, with all the seeds that were falling, and is then surveyed.
+  claim identical(@flask.value, before.flask.next(before.falling_seeds(), flame))
+  claim identical(@survey.value, Survey(@flask.value, flame))
+
+  // Each player scores the ground that they then hold.
+  claim every id: PlayerId {
+    if before.roster.get(id) is some(was) {
+      @roster.get(id) is some(player)
+        and player.score == was.score + ground_held(@flask.value, flame, id)
+    }
+  }
+
+  // A player pays one seed if theirs takes, and otherwise nothing.
+  claim every id: PlayerId {
+    if before.roster.get(id) is some(was) and @roster.get(id) is some(player) {
+      falling = before.falling_seeds()
+      has_taken = any seed in falling {
+        seed.owner == id and before.flask.should_take(falling, seed)
+      }
+
+      if has_taken {
+        player.pouch.seeds(@flask.tick) == was.pouch.seeds(@flask.tick) - 1
+      } else {
+        player.pouch == was.pouch
+      }
+    }
+  }
+
+  // Every seed lands, and its player is told truly whether it took.
+  claim every id: DropId {
+    if falling_seed(before.drops, id) is some(seed) {
+      @drops.get(id)?.landing is some(landing)
+        and (landing is :took) == before.flask.should_take(before.falling_seeds(), seed)
+    }
+  }
+
+  claim never panics except [counter.add, counter.tick_after]
+  claim terminates
+
+  seeds = @falling_seeds()
+  land(edit @drops, edit @roster, @flask.value, seeds)
   @flask = Frozen.of(@flask.next(seeds, @burner.flame))
   @survey = Frozen.of(Survey(@flask.value, @burner.flame))
+  prove every id: PlayerId {
+    if owns_solid(@flask.value, id) {
+      owns_solid(before.flask.value, id) or any seed in seeds { seed.owner == id }
+    }
+  }
+
+  prove every id: PlayerId {
+    if before.roster.get(id) is not none { @roster.get(id) is not none }
+  }
+
+  prove every seed in seeds { before.roster.get(seed.owner) is not none }
   @roster.add_scores(@survey.territories)
   @burner.wander(@flask.grid, @flask.squares, @flask.tick)
 }

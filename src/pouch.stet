@@ -1,4 +1,5 @@
 // A player's seeds, which grow back one at a time.
+import ./counter
 
 pub const capacity = 3
 pub const ticks_per_seed = 40
@@ -17,7 +18,7 @@ pub fn Pouch.spend(edit self, tick: Size) {
   require @seeds(tick) > 0
   claim @seeds(tick) == (old self).seeds(tick) - 1
 
-  @full_at_tick = max(@full_at_tick, tick) + ticks_per_seed
+  @full_at_tick = counter.tick_after(max(@full_at_tick, tick), ticks_per_seed)
 }
 
 pub proof fn waiting_loses_no_seeds(pouch: Pouch, tick: Size, later: Size) {

@@ -1,6 +1,7 @@
 // Everyone who has joined. A player stays on the roster after disconnecting.
 import sha256
 import shared_state { Table, Visitor }
+import ./counter
 import ./grain { PlayerId }
 import ./pouch { Pouch }
 
@@ -24,6 +25,10 @@ pub type Player {
   last_played_tick: Size,
   pub readonly score: Int = 0,
   pub readonly pouch: Pouch = Pouch(),
+}
+
+pub fn Player.has_lapsed(self, tick: Size) -> Bool {
+  tick - @last_played_tick >= ticks_until_lapsed
 }
 
 pub type Roster {
@@ -58,8 +63,13 @@ pub fn Roster.add(edit self, name: Name, key: Str, tick: Size) -> PlayerId {
 // Forgets the lowest scorer among the lapsed players who hold no ground, if there is one.
 pub fn Roster.make_room(edit self, territories: Map<PlayerId, Int>, tick: Size) {
   claim every id, _ in territories { identical(@get(id), (old self).get(id)) }
+  claim every id: PlayerId {
+    identical(@get(id), (old self).get(id))
+      or (@get(id) is none and (old self).get(id) is some(player) and player.has_lapsed(tick))
+  }
 
-  lapsed = @players.keys_where((_, player) => tick - player.last_played_tick >= ticks_until_lapsed)
+  lapsed = @players.keys_where((_, player) => player.has_lapsed(tick))
+  prove every id in lapsed { @players.get(id) is some(player) and player.has_lapsed(tick) }
   landless = lapsed.filter(id => not territories.has(id))
   leaver = landless.min_by(id => (@players.at(id).score, id)) else return
   @ids.remove(@players.at(leaver).name)
@@ -75,19 +85,38 @@ pub fn Roster.authenticate(self, name: Str, key: Str) -> PlayerId? {
   if sha256.constant_time_eq(@players.at(id).key, key) { id } else { none }
 }
 
+// The player is as they were `before`, but with one seed fewer if they owed one.
+pub spec fn Roster.has_paid(self, before: Roster, id: PlayerId, owes: Bool, now: Int) -> Bool {
+  if not owes { return @get(id) == before.get(id) }
+  Size.of(now) is some(tick)
+    and before.get(id) is some(was)
+    and @get(id) is some(player)
+    and player == Player { ..was, pouch: player.pouch }
+    and player.pouch.seeds(tick) == was.pouch.seeds(tick) - 1
+}
+
 pub fn Roster.spend_seed(edit self, id: PlayerId, tick: Size) {
   @players.at_to_edit(id).pouch.spend(tick)
 }
 
 // Gives each player a point for each square of their territory.
 pub fn Roster.add_scores(edit self, territories: Map<PlayerId, Int>) {
+  proved require every id, _ in territories { @get(id) is not none }
+  claim never panics except [counter.add]
   claim every id: PlayerId {
     if (old self).get(id) is some(before) {
-      @get(id) is some(after) and after.score == before.score + (territories.get(id) else 0)
+      @get(id) is some(after)
+        and after.score == before.score + (territories.get(id) else 0)
+        and after == Player { ..before, score: after.score }
+    } else {
+      @get(id) is none
     }
   }
 
-  for id, area in territories { @players.at_to_edit(id).score += area }
+  for id, area in territories {
+    edit player = @players.at_to_edit(id)
+    player.score = counter.add(player.score, area)
+  }
 }
 
 // The best score first, and ties by name.
