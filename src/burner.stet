@@ -54,6 +54,9 @@ pub fn Burner.new(grid: Grid, luck: Int) -> Burner {
 }
 
 pub fn Burner.wander(edit self, grid: Grid, squares: [Square], tick: Size) {
+  require squares.size == grid.area()
+  claim never panics
+
   if tick % ticks_per_step != 0 { return }
   if @flame.center == @goal {
     candidates = List.filled_by(goal_candidates, _ => @rng.below(squares.size))

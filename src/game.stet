@@ -34,6 +34,19 @@ pub type Game {
     if @drops.has(id) { id < @next_drop_id }
   }
   claim are_payable(@drops, @roster, @flask.value)
+  // Only a tick changes the flask, a score or a pouch.
+  claim every method except [advance] { @stands_as(old self) }
+
+spec fn Game.stands_as(self, before: Game) -> Bool {
+  identical(@flask, before.flask)
+    and identical(@survey, before.survey)
+    and identical(@burner, before.burner)
+    and every id: PlayerId {
+      if before.roster.get(id) is some(was) and @roster.get(id) is some(player) {
+        player.score == was.score and player.pouch == was.pouch
+      }
+    }
+}
 
 spec fn falling_seed(drops: Drops, id: DropId) -> Grain? {
   drop = try drops.get(id)
@@ -87,6 +100,20 @@ pub fn Game.check_inside(self, spot: Spot) {
 pub fn Game.pool_at(self, spot: Spot) -> Body? { @survey.pool_at(@flask.grid.index(spot)) }
 
 pub fn Game.join(edit self, name: Name, key: Str) -> PlayerId {
+  claim if not (old @roster).has_name(name) and not (old @roster).is_full() { succeeds }
+
+  // A newcomer never steps into another player's place.
+  claim if succeeds {
+    (old @roster).get(result) is none and not owns_solid(@flask.value, result)
+  }
+
+  claim if succeeds {
+    @roster.authenticate(name, key) == result
+      and @roster.get(result) is some(player)
+      and player.score == 0
+      and player.pouch.seeds(@flask.tick) == 3
+  }
+
   if @roster.has_name(name) { fail Refusal.name_taken }
   if @roster.is_full() { @roster.make_room(@survey.territories, @flask.tick) }
   if @roster.is_full() { fail Refusal.roster_full }
@@ -105,20 +132,49 @@ pub fn Game.seeds_left(self, id: PlayerId) -> Int { @player(id).pouch.seeds(@fla
 
 // Seeds wait for the next tick and land together, so being quicker within a tick gains nothing.
 pub fn Game.drop(edit self, seed: Grain) -> DropId {
+  // It's accepted just if it's over the flask, and the player has a seed and none falling.
+  claim succeeds
+    == (@flask.grid.has(seed.origin)
+      and (old @roster).get(seed.owner) is some(player)
+      and player.pouch.seeds(@flask.tick) > 0
+      and every other: DropId { falling_seed(old @drops, other)?.owner != seed.owner })
+  claim if succeeds {
+    not (old @drops).has(result) and falling_seed(@drops, result) == seed
+  }
+
+  claim every other: DropId {
+    (succeeds and other == result) or @drops.get(other) == (old @drops).get(other)
+  }
+
   @check_inside(seed.origin)
   if @seeds_left(seed.owner) <= 0 { fail Refusal.no_seeds }
 
   // Seeds are paid for as they take, so two that were falling could spend the same one.
-  if @drops.any((_, drop) => drop.landing is none and drop.seed.owner == seed.owner) {
-    fail Refusal.already_falling
-  }
+  if has_seed_falling(@drops, seed.owner) { fail Refusal.already_falling }
 
-  prove every other: DropId { falling_seed(@drops, other)?.owner != seed.owner }
   @roster.note_play(seed.owner, @flask.tick)
   id = @next_drop_id
   @next_drop_id += 1
   @drops.put(id, Drop { seed })
   id
+}
+
+fn has_seed_falling(drops: Drops, owner: PlayerId) -> Bool {
+  claim result == any id: DropId { falling_seed(drops, id)?.owner == owner }
+
+  ids = drops.keys_where((_, drop) => drop.landing is none and drop.seed.owner == owner)
+  prove every id in ids {
+    drops.get(id) is some(drop) and drop.landing is none and drop.seed.owner == owner
+  }
+
+  prove every id: DropId {
+    if drops.get(id) is some(drop) and drop.landing is none and drop.seed.owner == owner {
+      ids.has(id)
+    }
+  }
+
+  prove if ids.first() is some(id) { falling_seed(drops, id)?.owner == owner }
+  not ids.is_empty()
 }
 
 pub fn Game.landing(self, id: DropId) -> Landing? { @drops.at(id).landing }
@@ -202,6 +258,9 @@ fn land(edit drops: Drops, edit roster: Roster, flask: Flask, seeds: [Grain]) {
       roster.has_paid(old roster, owner, owes, flask.tick + 1)
     }
 
+    prove not ids[..done].has(id)
+    prove falling_seed(old drops, id) is some(seed)
+      and not owes_seed(seed.owner, ids[..done], old drops, flask, seeds)
     edit drop = drops.at_to_edit(id)
     drop.landing = flask.landing(seeds, drop.seed.origin)
     if drop.landing == :took { roster.spend_seed(drop.seed.owner, flask.next_tick()) }

@@ -36,6 +36,25 @@ pub type Roster {
   ids: Table<Text, PlayerId> = Table(),
   next_id: PlayerId = 1,
 }
+  // No id is given twice, so a connection whose player was forgotten never becomes someone else's.
+  claim every id: PlayerId {
+    if @players.has(id) { id < @next_id }
+  }
+  claim every method { @keeps_identities(old self) }
+  claim every name: Text {
+    if @ids.get(name) is some(id) { @players.get(id)?.name == name }
+  }
+  claim every id: PlayerId {
+    if @players.get(id) is some(player) { @ids.get(player.name) == id }
+  }
+
+spec fn Roster.keeps_identities(self, before: Roster) -> Bool {
+  @next_id >= before.next_id and every id: PlayerId {
+    if id < before.next_id and @players.get(id) is some(player) {
+      before.players.get(id) is some(was) and player.name == was.name and player.key == was.key
+    }
+  }
+}
 
 pub fn Roster.new() -> Roster { Roster {} }
 
@@ -77,10 +96,18 @@ pub fn Roster.make_room(edit self, territories: Map<PlayerId, Int>, tick: Size) 
 }
 
 pub fn Roster.note_play(edit self, id: PlayerId, tick: Size) {
+  claim (old self).get(id) is some(was) and @get(id) == Player { ..was, last_played_tick: tick }
+  claim every other: PlayerId { other == id or @get(other) == (old self).get(other) }
+
   @players.at_to_edit(id).last_played_tick = tick
 }
 
 pub fn Roster.authenticate(self, name: Str, key: Str) -> PlayerId? {
+  claim every candidate: PlayerId {
+    (result == candidate)
+      == (@get(candidate) is some(player) and player.name == name and player.key == key)
+  }
+
   id = try @ids.get(name)
   if sha256.constant_time_eq(@players.at(id).key, key) { id } else { none }
 }
@@ -96,6 +123,10 @@ pub spec fn Roster.has_paid(self, before: Roster, id: PlayerId, owes: Bool, now:
 }
 
 pub fn Roster.spend_seed(edit self, id: PlayerId, tick: Size) {
+  proved require @get(id) is some(player) and player.pouch.seeds(tick) > 0
+  claim never panics except [counter.tick_after]
+  claim every other: PlayerId { @has_paid(old self, other, other == id, tick) }
+
   @players.at_to_edit(id).pouch.spend(tick)
 }
 
