@@ -5,6 +5,7 @@ import ./flask { Flask, Landing }
 import ./flood { Body }
 import ./grain { Grain, PlayerId }
 import ./grid { Grid, Spot }
+import ./keyring { Keyring }
 import ./roster { Name, Player, Roster }
 import ./survey { Survey }
 import ./territory { ground_held, owns_solid }
@@ -23,6 +24,7 @@ pub type Game {
   pub readonly survey: Frozen<Survey>,
   pub readonly burner: Burner,
   pub readonly roster: Roster = Roster(),
+  keyring: Keyring = Keyring(),
   drops: Drops = Table(),
   next_drop_id: DropId = 0,
 }
@@ -36,6 +38,15 @@ pub type Game {
   claim are_payable(@drops, @roster, @flask.value)
   // Only a tick changes the flask, a score or a pouch.
   claim every method except [advance] { @stands_as(old self) }
+  claim every method { @keeps_keys(old self) }
+
+spec fn Game.keeps_keys(self, before: Game) -> Bool {
+  every id: PlayerId {
+    if before.roster.get(id) is not none and @roster.get(id) is not none {
+      @keyring.key_of(id) == before.keyring.key_of(id)
+    }
+  }
+}
 
 spec fn Game.stands_as(self, before: Game) -> Bool {
   identical(@flask, before.flask)
@@ -46,6 +57,15 @@ spec fn Game.stands_as(self, before: Game) -> Bool {
         player.score == was.score and player.pouch == was.pouch
       }
     }
+}
+
+pub spec fn Game.differs_only_in_keys(self, other: Game) -> Bool {
+  identical(@roster, other.roster)
+    and identical(@flask, other.flask)
+    and identical(@survey, other.survey)
+    and identical(@burner, other.burner)
+    and identical(@drops, other.drops)
+    and @next_drop_id == other.next_drop_id
 }
 
 spec fn falling_seed(drops: Drops, id: DropId) -> Grain? {
@@ -76,6 +96,7 @@ pub fn Game.new(grid: Grid, luck: Int) -> Game {
 
 fn Game.visit_tables(edit self, edit visitor: Visitor) {
   @roster.visit_tables(edit visitor)
+  @keyring.visit_tables(edit visitor)
   @drops.visit(edit visitor)
 }
 
@@ -108,20 +129,34 @@ pub fn Game.join(edit self, name: Name, key: Str) -> PlayerId {
   }
 
   claim if succeeds {
-    @roster.authenticate(name, key) == result
+    @resume(name, key) == result
       and @roster.get(result) is some(player)
       and player.score == 0
       and player.pouch.seeds(@flask.tick) == 3
   }
 
   if @roster.has_name(name) { fail Refusal.name_taken }
-  if @roster.is_full() { @roster.make_room(@survey.territories, @flask.tick) }
+  if @roster.is_full() and @roster.make_room(@survey.territories, @flask.tick) is some(leaver) {
+    @keyring.remove(leaver)
+  }
+
   if @roster.is_full() { fail Refusal.roster_full }
-  @roster.add(name, key, @flask.tick)
+  id = @roster.add(name, @flask.tick)
+  @keyring.add(id, key)
+  id
+}
+
+pub spec fn Game.admits(self, id: PlayerId, name: Str, key: Str) -> Bool {
+  @roster.get(id)?.name == name and @keyring.key_of(id) == key
 }
 
 pub fn Game.resume(self, name: Str, key: Str) -> PlayerId {
-  @roster.authenticate(name, key) else fail Refusal.wrong_key
+  claim every player: PlayerId {
+    (succeeds and result == player) == @admits(player, name, key)
+  }
+
+  if @roster.id_of(name) is some(id) and @keyring.matches(id, key) { return id }
+  fail Refusal.wrong_key
 }
 
 pub fn Game.player(self, id: PlayerId) -> read Player {

@@ -6,7 +6,13 @@ import server/listener
 import ./clock
 import ./game { Game, Shared }
 import ./grid { Grid, Length }
+import ./keyring
+import ./secrecy
 import ./talk
+
+// Only `resume` looks at a key, and only the clock moves the game on.
+claim never uses keyring.Keyring.matches except [Game.resume]
+claim never uses Game.advance except [clock.run]
 
 type Pause = Duration where 1ms <= it <= 1m
 

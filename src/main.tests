@@ -190,3 +190,33 @@ test "a flood of questions is refused, and doesn't stop a drop from that address
     expect ask("ann", "drop 4 4 0").starts_with("ok your seed took")
   })
 }
+
+// Returns ann's key, and all that a rival and a visitor are told while she plays.
+fn overheard() -> (Text, List<Text>) {
+  var key = "", replies = List<Text>()
+  with_server(() => {
+    key = join("ann").trim_prefix("resume ann ")
+    _ = ask("ann", "drop 4 4 45")
+    bob_key = join("bob").trim_prefix("resume bob ")
+    wait(10s)
+
+    guesses = ["0", bob_key, "0".repeat(32), "f".repeat(32), key[..31], key[..31] + "g", key + "0"]
+    for i, guess in guesses { replies.push(ask("thief-{i}", "resume ann {guess}")) }
+
+    changes = ["join ann", "drop 4 4 0", "drop 20 4 0", "drop 99 4 0"]
+    maps = ["map", "map grains", "map heat 4 4", "probe 4 4", "probe 99 4"]
+    others = ["grains", "pools", "scores", "status", "help", "resume ann", "watch scores", "quit"]
+    for outsider in ["bob", "visitor"] {
+      for line in changes[..] + maps + others { replies.push(ask(outsider, line)) }
+    }
+  })
+
+  (key, replies)
+}
+
+test "others are told the same, whatever a player's key is" {
+  (key, replies) = overheard()
+  (other_key, other_replies) = overheard()
+  expect key != other_key and key.size == 32
+  expect replies == other_replies
+}

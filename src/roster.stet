@@ -1,5 +1,4 @@
 // Everyone who has joined. A player stays on the roster after disconnecting.
-import sha256
 import shared_state { Table, Visitor }
 import ./counter
 import ./grain { PlayerId }
@@ -21,7 +20,6 @@ fn is_name(text: Str) -> Bool {
 
 pub type Player {
   pub readonly name: Name,
-  key: Text,
   last_played_tick: Size,
   pub readonly score: Int = 0,
   pub readonly pouch: Pouch = Pouch(),
@@ -51,7 +49,7 @@ pub type Roster {
 spec fn Roster.keeps_identities(self, before: Roster) -> Bool {
   @next_id >= before.next_id and every id: PlayerId {
     if id < before.next_id and @players.get(id) is some(player) {
-      before.players.get(id) is some(was) and player.name == was.name and player.key == was.key
+      before.players.get(id) is some(was) and player.name == was.name
     }
   }
 }
@@ -69,18 +67,19 @@ pub fn Roster.has_name(self, name: Str) -> Bool { @ids.has(name) }
 
 pub fn Roster.is_full(self) -> Bool { @players.size() >= max_players }
 
-pub fn Roster.add(edit self, name: Name, key: Str, tick: Size) -> PlayerId {
+pub fn Roster.add(edit self, name: Name, tick: Size) -> PlayerId {
   require not @has_name(name) and not @is_full()
 
   id = @next_id
   @next_id += 1
-  @players.put(id, Player { name, key, last_played_tick: tick })
+  @players.put(id, Player { name, last_played_tick: tick })
   @ids.put(name, id)
   id
 }
 
-// Forgets the lowest scorer among the lapsed players who hold no ground, if there is one.
-pub fn Roster.make_room(edit self, territories: Map<PlayerId, Int>, tick: Size) {
+// Forgets the lowest scorer among the lapsed players who hold no ground, and returns who that was.
+pub fn Roster.make_room(edit self, territories: Map<PlayerId, Int>, tick: Size) -> PlayerId? {
+  claim if result is some(id) { @get(id) is none }
   claim every id, _ in territories { identical(@get(id), (old self).get(id)) }
   claim every id: PlayerId {
     identical(@get(id), (old self).get(id))
@@ -90,9 +89,10 @@ pub fn Roster.make_room(edit self, territories: Map<PlayerId, Int>, tick: Size) 
   lapsed = @players.keys_where((_, player) => player.has_lapsed(tick))
   prove every id in lapsed { @players.get(id) is some(player) and player.has_lapsed(tick) }
   landless = lapsed.filter(id => not territories.has(id))
-  leaver = landless.min_by(id => (@players.at(id).score, id)) else return
+  leaver = landless.min_by(id => (@players.at(id).score, id)) else return none
   @ids.remove(@players.at(leaver).name)
   @players.remove(leaver)
+  leaver
 }
 
 pub fn Roster.note_play(edit self, id: PlayerId, tick: Size) {
@@ -102,14 +102,10 @@ pub fn Roster.note_play(edit self, id: PlayerId, tick: Size) {
   @players.at_to_edit(id).last_played_tick = tick
 }
 
-pub fn Roster.authenticate(self, name: Str, key: Str) -> PlayerId? {
-  claim every candidate: PlayerId {
-    (result == candidate)
-      == (@get(candidate) is some(player) and player.name == name and player.key == key)
-  }
+pub fn Roster.id_of(self, name: Str) -> PlayerId? {
+  claim every id: PlayerId { (result == id) == (@get(id)?.name == name) }
 
-  id = try @ids.get(name)
-  if sha256.constant_time_eq(@players.at(id).key, key) { id } else { none }
+  @ids.get(name)
 }
 
 // The player is as they were `before`, but with one seed fewer if they owed one.
