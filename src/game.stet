@@ -214,7 +214,13 @@ fn has_seed_falling(drops: Drops, owner: PlayerId) -> Bool {
 
 pub fn Game.landing(self, id: DropId) -> Landing? { @drops.at(id).landing }
 
-pub fn Game.forget_drop(edit self, id: DropId) { @drops.remove(id) }
+pub fn Game.forget_drop(edit self, id: DropId) {
+  claim every other: DropId {
+    @drops.get(other) == if other == id { none } else { (old @drops).get(other) }
+  }
+
+  @drops.remove(id)
+}
 
 fn falling_ids(drops: Drops) -> List<DropId> {
   claim never panics

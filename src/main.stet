@@ -14,6 +14,9 @@ import ./talk
 claim never uses keyring.Keyring.matches except [Game.resume]
 claim never uses Game.advance except [clock.run]
 
+// Every drop is covered by `handle_connection`'s claim about whose seed it is.
+claim never uses Game.drop except [talk.handle_connection]
+
 type Pause = Duration where 1ms <= it <= 1m
 
 data Options is cli.Cli {

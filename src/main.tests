@@ -143,6 +143,22 @@ test "a player on several connections can't spend a seed twice" {
   })
 }
 
+test "a connection spends the seeds of just the name that it last proved" {
+  with_server(() => {
+    resume_ann = join("ann")
+    _ = join("bob")
+    expect ask("bob", "join ann") == "no that name is taken"
+    expect ask("bob", "drop 4 4 0") == "ok your seed took at 4,4; you have 2 seeds left"
+    expect ask("ann", "status").contains("you have 3 seeds")
+
+    _ = ask("bob", resume_ann)
+    expect ask("bob", "drop 9 4 0") == "ok your seed took at 9,4; you have 2 seeds left"
+    expect ask("ann", "status").contains("you have 2 seeds")
+    expect ask("ann", "probe 4 4").ends_with("bob's grain from 4,4 at angle 0")
+    expect ask("ann", "probe 9 4").ends_with("ann's grain from 9,4 at angle 0")
+  })
+}
+
 test "a shutdown lets a falling seed land" {
   with_server(() => {
     _ = join("ann")

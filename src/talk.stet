@@ -7,7 +7,7 @@ import server/listener
 import server/rate
 import ./clock { ticked }
 import ./command { BadCommand, Command, Query }
-import ./game { DropId, Refusal, Shared }
+import ./game { DropId, Game, Refusal, Shared }
 import ./grain { Grain, PlayerId }
 import ./report { no, ok }
 import ./roster { Name }
@@ -34,6 +34,12 @@ data Watch { query: Query, due_tick: Int }
 type Session { address: Text, player: PlayerId? = none, watch: Watch? = none }
 
 pub fn handle_connection(edit connection: listener.Connection) {
+  // A connection drops seeds only for a player whom it has joined as, or whose key it has given.
+  claim before Game.drop(_, seed) {
+    (any Game.join(_, _, _) returned id { id == seed.owner })
+      or any Game.resume(_, _, _) returned id { id == seed.owner }
+  }
+
   var session = Session { address: "{connection.source()}" }
   connection.send(ok("welcome to Seeds in the Flask; try help"))
   loop {
