@@ -27,3 +27,9 @@ test "a map's layer, center and scale are optional" {
 }
 
 test "help fits a terminal" { expect help_lines().all(line => line.size <= 78) }
+
+test "each list is asked for by its name" {
+  expect parse("grains") == :show(:grains)
+  expect parse("pools") == :show(:pools)
+  expect parse("watch scores") == :watch(:scores)
+}

@@ -77,3 +77,13 @@ test "players pay for just the seeds that take, and score what they hold" (
     }
   }
 }
+
+test "a seed in the flame's warm liquid is free" {
+  var game = Game(small, 1)
+  ann = game.join("ann", "key")
+  for _ in 0..3 { game.advance() }
+  id = game.drop(Grain { owner: ann, origin: game.burner.flame.center, angle: 0 })
+  game.advance()
+  expect game.landing(id) == :too_warm
+  expect game.seeds_left(ann) == 3
+}

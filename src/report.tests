@@ -1,3 +1,4 @@
+import ./grain { Angle }
 import ./grid { Coordinate, Grid }
 import ./roster { Name }
 
@@ -48,4 +49,36 @@ test "a pool is listed, and can be probed" {
   expect answer(game, :pools, none) == "  at 4,4: 1 square, trapped by rival players\nok 1 pool\n"
   expect answer(game, :probe(Spot { x: 4, y: 4 }), none)
     == "ok 4,4 is at 39.9 degrees: a pool of 1 square, trapped by rival players\n"
+}
+
+// The proofs stop at the survey, so this checks that players are shown what they score.
+test "the map and the probes show the territory that the scores give" (luck: u8, angle: Angle) {
+  grid = Grid { width: 24, height: 16 }
+  var game = Game(grid, luck)
+  ann = game.enter("ann")
+  _ = game.drop(Grain { owner: ann, origin: Spot { x: 8, y: 8 }, angle })
+  game.toss(game.enter("bob"), 20, 8)
+
+  // The burner rests after an odd tick, so it's drawn where the survey saw it.
+  for _ in 0..101 { game.advance() }
+
+  rows = answer(game, :map(:owners, none), ann).lines().map(line => copy line)
+  var held = 0
+  for at in 0..grid.area() {
+    spot = grid.spot(at)
+    probed = answer(game, :probe(spot), none)
+    (is_solid, is_pool) = (probed.contains("ann's grain"), probed.contains("trapped by ann"))
+    if is_solid or is_pool { held += 1 }
+
+    mark = rows[1 + spot.y][6 + 2 * spot.x]
+    if game.burner.flame.covers(spot) {
+      expect mark == '*' and not is_pool
+    } else {
+      expect (mark == '#') == is_solid and (mark == '+') == is_pool
+      expect (mark == '.')
+        == (probed.contains("open liquid") and game.flask.at(spot).temperature < 50_000)
+    }
+  }
+
+  expect answer(game, :status, ann).contains("and holds {held} square")
 }
