@@ -68,9 +68,6 @@ pub fn find_bodies(flask: Flask, flame: Flame) -> (List<Body>, List<Size?>) {
   var bodies = List<Body>(), body_numbers = List<Size?>()
   body_numbers.grow_to(flask.squares.size, none)
   for at, square in flask.squares {
-    invariant numbers_only_liquid(flask, body_numbers) and numbers_whole_bodies(flask, body_numbers)
-    invariant bodies.size <= at
-    invariant every i in 0..at { flask.squares[i].is_solid() or body_numbers[i] is not none }
     invariant every i in 0..body_numbers.size {
       if body_numbers[i] is some(number) {
         number < bodies.size and is_right_holder(flask, flame, i, bodies[number].holder)

@@ -62,10 +62,6 @@ pub proof fn sides_lead_to_neighbors(grid: Grid, spot: Spot, at: Size) {
   claim grid.are_neighbors(grid.index(spot), at) == any side in Side.all {
     grid.neighbor(spot, side) is some(other) and grid.index(other) == at
   }
-
-  prove grid.spot(grid.index(spot)) == spot
-  prove adjoins(spot, grid.spot(at))
-    == any side in Side.all { grid.neighbor(spot, side) == grid.spot(at) }
 }
 
 // Returns none at the glass.

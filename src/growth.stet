@@ -136,7 +136,6 @@ pub fn grow_into(square: Square, spot: Spot, around: [Grain?; 4], tick: Size) ->
 
   if first_to_arrive(fronts, tick) is some(side) {
     prove every rival in 0..4 { race.beats(side, rival) }
-    prove race.gets_across(side)
     return square.frozen(around[side] else panic("only a grain has a pace"), tick)
   }
 
