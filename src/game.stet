@@ -1,6 +1,7 @@
 // The state that all connections share.
 import shared_state { SharedState, Table, Visitor }
 import ./burner { Burner }
+import ./falling { Drop, DropId, Drops, are_payable, falling_ids, falling_seed, has_seed_falling }
 import ./flask { Flask, Landing }
 import ./flood { Body }
 import ./grain { Grain, PlayerId }
@@ -11,12 +12,6 @@ import ./survey { Survey }
 import ./territory { ground_held, owns_solid }
 
 pub shared port Shared = SharedState<Game>
-
-// A seed that was dropped. It has no landing until the next tick.
-data Drop { seed: Grain, landing: Landing? = none }
-
-pub type DropId = Int
-type Drops = Table<DropId, Drop>
 
 // Each change copies this record, so its large parts are Frozen or in tables.
 pub type Game {
@@ -66,26 +61,6 @@ pub spec fn Game.differs_only_in_keys(self, other: Game) -> Bool {
     and identical(@burner, other.burner)
     and identical(@drops, other.drops)
     and @next_drop_id == other.next_drop_id
-}
-
-spec fn falling_seed(drops: Drops, id: DropId) -> Grain? {
-  drop = try drops.get(id)
-  if drop.landing is none { drop.seed } else { none }
-}
-
-// Each falling seed is over the flask, and is the only one of a player who can pay for it.
-spec fn are_payable(drops: Drops, roster: Roster, flask: Flask) -> Bool {
-  every id: DropId {
-    if falling_seed(drops, id) is some(seed) {
-      flask.grid.has(seed.origin)
-        and roster.get(seed.owner) is some(player)
-        and player.pouch.seeds(flask.tick) > 0
-        and not player.has_lapsed(flask.tick)
-        and every other: DropId {
-          other == id or falling_seed(drops, other)?.owner != seed.owner
-        }
-    }
-  }
 }
 
 pub fn Game.new(grid: Grid, luck: Int) -> Game {
@@ -194,24 +169,6 @@ pub fn Game.drop(edit self, seed: Grain) -> DropId {
   id
 }
 
-fn has_seed_falling(drops: Drops, owner: PlayerId) -> Bool {
-  claim result == any id: DropId { falling_seed(drops, id)?.owner == owner }
-
-  ids = drops.keys_where((_, drop) => drop.landing is none and drop.seed.owner == owner)
-  prove every id in ids {
-    drops.get(id) is some(drop) and drop.landing is none and drop.seed.owner == owner
-  }
-
-  prove every id: DropId {
-    if drops.get(id) is some(drop) and drop.landing is none and drop.seed.owner == owner {
-      ids.has(id)
-    }
-  }
-
-  prove if ids.first() is some(id) { falling_seed(drops, id)?.owner == owner }
-  not ids.is_empty()
-}
-
 pub fn Game.landing(self, id: DropId) -> Landing? { @drops.at(id).landing }
 
 pub fn Game.forget_drop(edit self, id: DropId) {
@@ -222,90 +179,12 @@ pub fn Game.forget_drop(edit self, id: DropId) {
   @drops.remove(id)
 }
 
-fn falling_ids(drops: Drops) -> List<DropId> {
-  claim never panics
-  claim every id: DropId { result.has(id) == (falling_seed(drops, id) is not none) }
-  claim every j in 0..result.size {
-    every i in 0..j { result[i] != result[j] }
-  }
-
-  ids = drops.keys_where((_, drop) => drop.landing is none)
-  prove every id in ids { drops.get(id) is some(drop) and drop.landing is none }
-  prove every id: DropId {
-    if drops.get(id) is some(drop) and drop.landing is none { ids.has(id) }
-  }
-
-  // No key repeats, but a proof can only tell that of a Set.
-  Set.of(ids).keys()
-}
-
 fn Game.falling_seeds(self) -> List<Grain> {
   claim never panics
   claim result.size == falling_ids(@drops).size
   claim every at, id in falling_ids(@drops) { falling_seed(@drops, id) == result[at] }
 
   falling_ids(@drops).map(id => @drops.at(id).seed)
-}
-
-// The drops that are `done` have their landings, and the others are as they were.
-spec fn have_landed(
-  done: [DropId],
-  before: Drops,
-  after: Drops,
-  flask: Flask,
-  seeds: [Grain],
-) -> Bool {
-  every id: DropId {
-    if done.has(id) and falling_seed(before, id) is some(seed) {
-      after.get(id)?.landing is some(landing)
-        and (landing is :took) == flask.should_take(seeds, seed)
-    } else {
-      after.get(id) == before.get(id)
-    }
-  }
-}
-
-spec fn owes_seed(
-  owner: PlayerId,
-  done: [DropId],
-  drops: Drops,
-  flask: Flask,
-  seeds: [Grain],
-) -> Bool {
-  any id in done {
-    falling_seed(drops, id) is some(seed) and seed.owner == owner and flask.should_take(seeds, seed)
-  }
-}
-
-// Tells each falling seed how it landed, and charges for those that took.
-fn land(edit drops: Drops, edit roster: Roster, flask: Flask, seeds: [Grain]) {
-  proved require are_payable(drops, roster, flask)
-  proved require every id: DropId {
-    if falling_seed(drops, id) is some(seed) { seeds.has(seed) }
-  }
-
-  claim never panics except [counter.tick_after]
-  claim have_landed(falling_ids(old drops), old drops, drops, flask, seeds)
-  claim every owner: PlayerId {
-    owes = owes_seed(owner, falling_ids(old drops), old drops, flask, seeds)
-    roster.has_paid(old roster, owner, owes, flask.tick + 1)
-  }
-
-  ids = falling_ids(drops)
-  for done, id in ids {
-    invariant have_landed(ids[..done], old drops, drops, flask, seeds)
-    invariant every owner: PlayerId {
-      owes = owes_seed(owner, ids[..done], old drops, flask, seeds)
-      roster.has_paid(old roster, owner, owes, flask.tick + 1)
-    }
-
-    prove not ids[..done].has(id)
-    prove falling_seed(old drops, id) is some(seed)
-      and not owes_seed(seed.owner, ids[..done], old drops, flask, seeds)
-    edit drop = drops.at_to_edit(id)
-    drop.landing = flask.landing(seeds, drop.seed.origin)
-    if drop.landing == :took { roster.spend_seed(drop.seed.owner, flask.next_tick()) }
-  }
 }
 
 pub fn Game.advance(edit self) {
@@ -327,9 +206,9 @@ pub fn Game.advance(edit self) {
   // A player pays one seed if theirs takes, and otherwise nothing.
   claim every id: PlayerId {
     if before.roster.get(id) is some(was) and @roster.get(id) is some(player) {
-      falling = before.falling_seeds()
-      has_taken = any seed in falling {
-        seed.owner == id and before.flask.should_take(falling, seed)
+      dropped = before.falling_seeds()
+      has_taken = any seed in dropped {
+        seed.owner == id and before.flask.should_take(dropped, seed)
       }
 
       if has_taken {
@@ -352,7 +231,7 @@ pub fn Game.advance(edit self) {
   claim terminates
 
   seeds = @falling_seeds()
-  land(edit @drops, edit @roster, @flask.value, seeds)
+  falling.land(edit @drops, edit @roster, @flask.value, seeds)
   @flask = Frozen.of(@flask.next(seeds, @burner.flame))
   @survey = Frozen.of(Survey(@flask.value, @burner.flame))
   prove every id: PlayerId {

@@ -1,7 +1,8 @@
 // Proves that the players' keys stay secret. Take two games that differ only in their keys. Every
 // request but `resume` has the same outcome in both, and they still differ only in their keys.
 import ./command { Query }
-import ./game { DropId, Game, Refusal }
+import ./falling { DropId }
+import ./game { Game, Refusal }
 import ./grain { Grain, PlayerId }
 import ./report
 import ./roster { Name }

@@ -7,7 +7,8 @@ import server/listener
 import server/rate
 import ./clock { ticked }
 import ./command { BadCommand, Command, Query }
-import ./game { DropId, Game, Refusal, Shared }
+import ./falling { DropId }
+import ./game { Game, Refusal, Shared }
 import ./grain { Grain, PlayerId }
 import ./report { no, ok }
 import ./roster { Name }
