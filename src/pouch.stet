@@ -26,6 +26,11 @@ pub proof fn waiting_loses_no_seeds(pouch: Pouch, tick: Size, later: Size) {
   claim pouch.seeds(tick) <= pouch.seeds(later)
 }
 
+pub proof fn a_seed_grows_back(pouch: Pouch, tick: Size, later: Size) {
+  require later == tick + 40
+  claim pouch.seeds(later) == min(pouch.seeds(tick) + 1, 3)
+}
+
 test "seeds grow back one at a time, up to three" {
   var pouch = Pouch()
   for _ in 0..3 { pouch.spend(100) }
