@@ -4,7 +4,7 @@ import ./flask { Flask }
 import ./flood { Body, find_bodies, is_right_holder }
 import ./grain { Grain, PlayerId }
 import ./grid { max_area }
-import ./territory { Enclosure, ground_held, holds, owner_at, owns_solid }
+import ./territory { Enclosure, ground_held, holds, is_undisputed, owner_at, owns_solid }
 
 pub data GrainArea { grain: Grain, area: Size }
 
@@ -27,6 +27,7 @@ pub fn Survey.new(flask: Flask, flame: Flame) -> Survey {
 
   // No square counts twice.
   claim result.territories.values().sum() <= flask.grid.area()
+  claim every at in 0..flask.grid.area() { is_undisputed(flask, flame, at) }
 
   (bodies, body_numbers) = find_bodies(flask, flame)
   holders = List.filled_by(flask.squares.size, at => {
@@ -40,6 +41,7 @@ pub fn Survey.new(flask: Flask, flame: Flame) -> Survey {
   prove every player: PlayerId {
     holders.count(holder => holder == player) == ground_held(flask, flame, player)
       and holders.has(player) == owns_solid(flask, player)
+      and every at, holder in holders { (holder == player) == holds(flask, flame, at, player) }
   } by {
     holders_are_right(flask, flame, holders, player)
   }
@@ -111,6 +113,7 @@ proof fn holders_are_right(flask: Flask, flame: Flame, holders: [PlayerId?], pla
   }
 
   claim holders.count(holder => holder == player) == ground_held(flask, flame, player)
+  claim every at, holder in holders { (holder == player) == holds(flask, flame, at, player) }
   claim holders.has(player) == owns_solid(flask, player)
 
   // All the liquid that's given to the player is one enclosure.

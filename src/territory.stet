@@ -53,6 +53,14 @@ pub spec fn holds(flask: Flask, flame: Flame, at: Int, player: PlayerId) -> Bool
   owner_at(flask, at) == player or is_in_pool_of(flask, flame, at, player)
 }
 
+pub spec fn is_undisputed(flask: Flask, flame: Flame, at: Int) -> Bool {
+  every one: PlayerId {
+    every other: PlayerId {
+      if holds(flask, flame, at, one) and holds(flask, flame, at, other) { one == other }
+    }
+  }
+}
+
 // The number of squares that are the player's solid, or liquid that the player alone has cut off.
 pub spec fn ground_held(flask: Flask, flame: Flame, player: PlayerId) -> Int {
   opaque
