@@ -15,13 +15,17 @@ SPEC.md is a short brief, so these were decided without its owner.
 4. Melting absorbs exactly the heat that solidifying released, and no heat comes or goes except by the burner and the bath.
 5. Each tick I score the territory that I hold, and no square scores for two players.
 6. I pay for a seed only if it takes, and nobody else can spend my seeds.
+7. Nothing that others are told depends on my key, unless they give that very key.
+8. No square is colder than the bath, and solid melts only when the burner brings it to 110 degrees.
+9. Nothing that a player does can make a tick fail.
 
 ## Other rules that a player would notice
 - Squares adjoin only along an edge, both for growth and for the liquid of a pool.
 - A seed lands as a tick begins, so it beats growth that arrives in that tick.
+- A seed that takes under the flame may melt in that same tick, and is still paid for.
 - Growth that has stalled keeps its progress, unless the square that it came from melts.
 - A grain lives on after its first square melts, and its arms still point from there.
-- Solid melts at 110 degrees, which leaves liquid at 50. Only the burner gets it that hot.
+- Melting leaves liquid at 50 to 55 degrees.
 - The burner's radius is an eighth of the flask's shorter side, and it moves a square every other tick.
 - A player may have several connections, but only one seed falling at a time.
 - Anyone may look without joining. Commands and names ignore case.

@@ -58,16 +58,31 @@ A reply is any number of indented lines, and then one line that begins with `ok`
 - **Spend well.** You hold up to three seeds, and one grows back every 40 ticks. A seed that doesn't take is free.
 
 ## What's proved
-These hold for every flask, for any tick that completes:
-- A square turns solid only if it was liquid below 50 degrees, and either a seed landed on it or that same grain adjoined it.
-- Solid keeps its grain and its owner, unless it's under the flame and turns to liquid.
-- Freezing or melting a square leaves its heat unchanged, counting what liquid has yet to release. The flask's heat is always what it began with, plus what the burner gave, less what the bath took.
-- The order in which one tick's seeds were dropped makes no difference to the flask.
-- Given each side's progress and pace, the side that's picked to win a square is one that no other arrives before. Working out those paces, and handing the square to that side's grain, are only tested.
-- Given who holds each square, a territory is the count of that player's squares, and a score rises by exactly that territory. Finding the pools and their holders is only tested.
-- Spending a seed takes exactly one from a pouch, which never holds more than three. That it's spent only when a seed takes is only tested.
+These hold for every game, of any size.
 
-The rest is only tested: the crystals' shapes, the burner's path, the maps, names and keys, and the protocol, including clients that act at once. That temperatures never fall below the bath's is tested too, and overflow and indexes are checked at run time. If such a check failed during a tick, the server would stop.
+**The flask**
+- A square turns solid only if it was liquid below 50 degrees, and either a seed landed on it or that same grain adjoined it.
+- A seed that lands alone in cool liquid gets its square. Any other liquid goes to the adjoining growth that gets across first, and until one does, each moves on at its pace, slowed by the square's warmth. The flame may melt a square in the tick that it froze. How a pace follows from a grain's angle, and so a crystal's shape, is only tested.
+- The order in which one tick's seeds were dropped makes no difference to the flask. Who owns a grain makes none to its pace, or to a tie.
+- Solid keeps its grain and its owner until it melts, and it melts just when the flame brings it to 110 degrees. The flame's shape and path are only tested.
+- Between ticks, every square is at 20 degrees or more, and under 110.
+- Freezing or melting a square leaves its heat unchanged, counting what liquid has yet to release. The flask's heat is always what it began with, plus what the burner gave, less what the bath took.
+
+**The game**
+- A tick moves the flask on once, with all the seeds that were falling. No command changes the flask, a score or a pouch, except that a join to a full game may replace a lapsed player who has no ground and no seed falling.
+- Each tick, a score rises by exactly the player's solid, plus the liquid that they alone have cut off from the glass and the flame. No square counts for two players.
+- A player pays one seed if theirs takes, and otherwise nothing. One grows back every 40 ticks, up to three.
+- A player's drop is accepted just if it's over the flask, and they have a seed and none falling. The game accepts a free name if there's room, and a `resume` just if it has that name's key.
+- A connection drops seeds only for a player that it has joined or resumed as. That it's the latest of those is only tested.
+- A tick's work always ends, and no check in it can fail, unless the count of ticks, a score or a total of heat overflows, which takes billions of ticks. That would stop the server, as would running out of memory.
+
+**Keys**
+- If two games differ only in their keys, every question, join and drop has the same answer or refusal in both, and that stays so after any joins, drops and ticks. A wrong key is refused in the same way, however near it was.
+- That proof stops at the answers that the game hands to a connection, and a new kind of request has to be added to it. That the lines which are sent give no key away is only tested. Nothing checks how long a reply takes, though keys are compared in constant time.
+
+The rest is only tested: that the clock keeps time, what maps, probes and lists show, the limits on an address, and the protocol, including clients that act at once. Outside a tick, overflow and indexes are checked at run time, and a failed check ends just that connection.
 
 ## Where things are
-In src/, flask.stet is one tick of the physics, built from square, grain, growth, heat and burner. survey.stet finds grains and pools. game.stet is the shared state, with roster and pouch, and clock.stet moves it on. talk.stet serves a connection, with command, report and chart. test/run.stet plays the built server with the largest flask.
+In src/, flask.stet is one tick of the physics, built from square, grain, growth, heat and burner. survey.stet finds grains and pools, with flood, and territory.stet has the rule that they're proved against. game.stet is the shared state, with roster, keyring, pouch and falling, and clock.stet moves it on. counter.stet has the sums that could overflow. talk.stet serves a connection, with command, report and chart, and secrecy.stet has the proof about keys.
+
+test/run.stet plays the built server with the largest flask, and test/paces.stet checks the range of every possible pace.
