@@ -33,7 +33,15 @@ pub type Game {
   claim are_payable(@drops, @roster, @flask.value)
   // Only a tick changes the flask, a score or a pouch.
   claim every method except [advance] { @stands_as(old self) }
-  claim every method { @keeps_keys(old self) }
+  claim every method { @keeps_keys(old self) and @forgets_only_lapsed(old self) }
+
+spec fn Game.forgets_only_lapsed(self, before: Game) -> Bool {
+  every id: PlayerId {
+    if before.roster.get(id) is some(was) and @roster.get(id) is none {
+      before.roster.is_full() and was.has_lapsed(before.flask.tick)
+    }
+  }
+}
 
 spec fn Game.keeps_keys(self, before: Game) -> Bool {
   every id: PlayerId {
