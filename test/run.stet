@@ -1,28 +1,10 @@
 // Runs the built server on real sockets, with the largest flask and a crowd of players.
-import exec
 import net
-import settings
 import tasks
 import server/listener
+import ./driver { expect_reply, read_reply }
 
 const player_count = 80
-
-// Returns a reply's last line, and drops its details.
-fn read_reply(edit client: listener.Connection) -> Text {
-  loop {
-    line = client.read_line(80).utf8_lossy()
-    if not line.starts_with(" ") { return line }
-  }
-}
-
-fn expect_reply(edit client: listener.Connection, line: Str, start: Str) {
-  client.send("{line}\n")
-  reply = read_reply(edit client)
-  if not reply.starts_with(start) {
-    Log.line("after {line}, expected {start}, but got {reply}")
-    panic("wrong reply")
-  }
-}
 
 fn play(port: net.Port, number: Int) {
   socket = net.connect("127.0.0.1", port)
@@ -53,24 +35,8 @@ fn look_around(port: net.Port) {
 }
 
 fn main() {
-  program = Env.get("PROGRAM") else panic("PROGRAM isn't set")
-  port = settings.port("PORT") else panic("PORT isn't set")
-  command = exec.any_program(program, [
-    "--listen",
-    "127.0.0.1:{port}",
-    "--width",
-    "1000",
-    "--height",
-    "1000",
-    "--luck",
-    "1",
-  ])
-  :started(server) = exec.start(command, exec.Start { output: :pipe, error: :inherit })
-    else panic("the server didn't start")
-  if Exec.stream(server, :output)?.next() is none { panic("the server didn't start") }
-
-  _ = tasks.map_index(player_count, number => play(port, number))
-  look_around(port)
-
-  if exec.stop(server, :term, 10s) is not :exited(0) { panic("the server didn't stop cleanly") }
+  server = driver.start_server(["--width", "1000", "--height", "1000", "--luck", "1"])
+  _ = tasks.map_index(player_count, number => play(driver.port(), number))
+  look_around(driver.port())
+  driver.stop_server(server)
 }
