@@ -1,0 +1,59 @@
+// Runs the built server with little memory, while a stranger sends lines on many connections and
+// reads no reply. The server has to turn the stranger away before its memory runs out.
+import exec
+import io
+import net
+import sockets { Sockets }
+import tasks
+import server/listener
+import ./driver { expect_reply }
+
+// If the server let all of these in, their replies would take more than its 32 MB.
+const stranger_connections = 600
+
+// The buffers are small, so that the replies wait in the server and not in the kernel.
+fn connect_narrowly() -> net.Conn {
+  :ok(socket) = Sockets.open(:ipv4) else panic("no socket")
+  if Sockets.set_option(socket, :receive_buffer, :number(2048)) is not :done
+      or Sockets.set_option(socket, :segment_size, :number(536)) is not :done
+      or Sockets.connect(socket, "127.0.0.1", driver.port()) is not :connected {
+    panic("couldn't connect")
+  }
+
+  socket
+}
+
+fn play_beside_flood(line: Str) {
+  server = driver.start_server(["--width", "32", "--height", "24", "--luck", "1"], exec.Start {
+    error: :file("server.log", :truncate),
+    settings: [exec.EnvVar { name: "STET_MEMORY", value: "32M" }],
+  })
+
+  socket = net.connect("127.0.0.1", driver.port())
+  var player = listener.wrap_outgoing(socket.id(), 60s)
+  expect_reply(edit player, "", "ok welcome")
+  expect_reply(edit player, "join ann", "ok joined")
+
+  flood = "{line}\n".repeat(8000 / (line.size + 1))
+  var strangers = List<net.Conn>()
+  for _ in 0..stranger_connections {
+    stranger = connect_narrowly()
+    _ = Net.write(stranger, flood)  // It may have been turned away.
+    strangers.push(stranger)
+  }
+
+  for x in [0, 4, 8] {
+    expect_reply(edit player, "drop {x} 0 0", "ok your seed took")
+  }
+
+  strangers.clear()
+  driver.stop_server(server)
+
+  // At its limit, the server stops whichever connection next needs memory, which may be a player's.
+  if io.read_text("server.log").contains("task stopped") {
+    Log.line("a flood of {line} used up the server's memory")
+    panic("a connection was stopped")
+  }
+}
+
+fn main() { play_beside_flood("help") }
