@@ -34,7 +34,7 @@ fn play_beside_flood(line: Str) {
   expect_reply(edit player, "", "ok welcome")
   expect_reply(edit player, "join ann", "ok joined")
 
-  flood = "{line}\n".repeat(8000 / (line.size + 1))
+  flood = "{line}\n".repeat(50_000 / (line.size + 1))
   var strangers = List<net.Conn>()
   for _ in 0..stranger_connections {
     stranger = connect_narrowly()
@@ -56,4 +56,7 @@ fn play_beside_flood(line: Str) {
   }
 }
 
-fn main() { play_beside_flood("help") }
+// Replies come about in different ways: from help, a typo, a question, a watch or a change.
+fn main() {
+  for line in ["help", "x", "map", "watch map", "join a"] { play_beside_flood(line) }
+}
