@@ -85,4 +85,4 @@ The rest is only tested: that the clock keeps time, what maps, probes and lists 
 ## Where things are
 In src/, flask.stet is one tick of the physics, built from square, grain, growth, heat and burner. survey.stet finds grains and pools, with flood, and territory.stet has the rule that they're proved against. game.stet is the shared state, with roster, keyring, pouch and falling, and clock.stet moves it on. counter.stet has the sums that could overflow. talk.stet serves a connection, with command, report and chart, and secrecy.stet has the proof about keys.
 
-test/run.stet plays the built server with the largest flask, and test/paces.stet checks the range of every possible pace.
+test/run.stet plays the built server with the largest flask, test/unread.stet floods it while it has little memory, and test/paces.stet checks the range of every possible pace.

@@ -27,6 +27,7 @@ pub const options: listener.Options = listener.Options {
   read_timeout: 1m,
   shutdown_timeout: 4s,
   files_per_connection: 0,
+  memory_per_connection: 128 << 10,  // A client that doesn't read has 64 KB of replies held for it.
   limits: tasks.Limits { cpu: :per_slice(10s), memory: 4 << 20 },
 }
 
