@@ -6,12 +6,11 @@ with scenarios
 
 const welcome = "ok welcome to Seeds in the Flask; try help\n"
 
-fn with_server(scenario: fn()) {
-  scenarios.run(
-    main,
-    settings: ["--listen", "127.0.0.1:8090", "--width", "32", "--height", "24", "--luck", "1"],
-    scenario,
-  )
+fn with_server(scenario: fn()) { with_server_ticking(500ms, scenario) }
+
+fn with_server_ticking(tick: Duration, scenario: fn()) {
+  flags = "--listen 127.0.0.1:8090 --width 32 --height 24 --luck 1 --tick {tick}"
+  scenarios.run(main, settings: flags.words().list(), scenario)
 }
 
 fn without_welcome(bytes: [u8]) -> Text { bytes.utf8_lossy().trim_prefix(welcome) }
@@ -186,6 +185,17 @@ test "a watch repeats every fourth tick, until the next line" {
   })
 }
 
+const slow_down = "no too many questions from your address; slow down"
+
+test "a watch goes on after its address has asked too much" {
+  with_server_ticking(1ms, () => {
+    // These are 250 frames a second, so the address's burst is gone in 2 s.
+    replies = listen("a", "watch probe 0 0\n", 3s)
+    refused_at = replies.find(slow_down) else panic("no frame was refused")
+    expect replies[refused_at..].any(reply => reply.starts_with("ok 0,0"))
+  })
+}
+
 test "a silent client is sent away in the end, unless it's watching" {
   set_time_limit(120s)
   with_server(() => {
@@ -202,7 +212,7 @@ test "a flood of questions is refused, and doesn't stop a drop from that address
     _ = join("ann")
     replies = listen("flood", "probe 0 0\n".repeat(400), 50ms)
     expect replies.size == 400
-    expect replies.last() == "no too many questions from your address; slow down"
+    expect replies.last() == slow_down
     expect ask("ann", "drop 4 4 0").starts_with("ok your seed took")
   })
 }
