@@ -196,6 +196,28 @@ test "a watch goes on after its address has asked too much" {
   })
 }
 
+type Watchers = Int where 1 <= it <= 3
+type Chatter = Int where 0 <= it <= 400
+
+// With a tick of 4ms, one watcher is within the address's limit and two are over it.
+test "each watcher gets a reply every fourth tick, whatever its neighbors ask" (
+  watchers: Watchers,
+  chatter: Chatter,
+) {
+  query = each("status", "scores", "grains", "pools", "probe 1 1", "map heat")
+  with_server_ticking(4ms, () => {
+    names = List.filled_by(watchers, i => "watcher-{i}")
+    for name in names { _ = listen(name, "watch {query}\n", 1ms) }
+    _ = listen("neighbor", "probe 0 0\n".repeat(chatter), 1ms)
+    for name in names {
+      _ = listen(name, "", 1ms)          // This takes what has piled up.
+      replies = listen(name, "", 300ms)  // A scene listens 100 ms longer, so that's 100 ticks.
+      expect replies.size == 25
+      expect replies.all(reply => reply.starts_with("ok ") or reply == slow_down)
+    }
+  })
+}
+
 test "a silent client is sent away in the end, unless it's watching" {
   set_time_limit(120s)
   with_server(() => {
