@@ -207,12 +207,16 @@ test "each watcher gets a reply every fourth tick, whatever its neighbors ask" (
   query = each("status", "scores", "grains", "pools", "probe 1 1", "map heat")
   with_server_ticking(4ms, () => {
     names = List.filled_by(watchers, i => "watcher-{i}")
-    for name in names { _ = listen(name, "watch {query}\n", 1ms) }
+    began = checkpoint().at
+    early = tasks.map(names, name => listen(name, "watch {query}\n", 1ms))
     _ = listen("neighbor", "probe 0 0\n".repeat(chatter), 1ms)
-    for name in names {
-      _ = listen(name, "", 1ms)          // This takes what has piled up.
-      replies = listen(name, "", 300ms)  // A scene listens 100 ms longer, so that's 100 ticks.
-      expect replies.size == 25
+
+    // The watches end after 102 ticks, which is midway between two frames.
+    wait(408ms - Duration.from_ms(checkpoint().at - began))
+    late = tasks.map(names, name => listen(name, "\n", 1ms))
+    for i in 0..watchers {
+      replies = early[i] + late[i]
+      expect replies.size == 26
       expect replies.all(reply => reply.starts_with("ok ") or reply == slow_down)
     }
   })

@@ -67,8 +67,10 @@ fn Session.next_request(edit self, edit connection: listener.Connection) -> Comm
     connection.mark_idle()
     bytes = if @watch.take() is some(watch) {
       connection.idle_timeout = forever
-      connection.read_line_or(max_line_size, ticked, () => current_tick() >= watch.due_tick)
-        else return :watch(watch.query)
+      connection.read_line_or(max_line_size, ticked, () => current_tick() >= watch.due_tick) else {
+        @schedule(watch.query)  // The watch goes on, even if this frame is refused.
+        return :show(watch.query)
+      }
     } else {
       connection.idle_timeout = options.idle_timeout
       connection.read_line(max_line_size)
@@ -77,6 +79,10 @@ fn Session.next_request(edit self, edit connection: listener.Connection) -> Comm
     line = bytes.utf8_lossy()
     if not line.is_blank() { return command.parse(line) }
   }
+}
+
+fn Session.schedule(edit self, query: Query) {
+  @watch = Watch { query, due_tick: current_tick() + ticks_per_frame }
 }
 
 fn current_tick() -> Int { shared_state.read(Shared, game => game.flask.tick) }
@@ -94,7 +100,7 @@ fn Session.run(edit self, request: Command) -> Text {
     :show(query) => @answer(query)
     :watch(query) => {
       frame = @answer(query)
-      @watch = Watch { query, due_tick: current_tick() + ticks_per_frame }
+      @schedule(query)
       frame
     }
     :quit => ok("goodbye")
