@@ -82,3 +82,17 @@ test "the map and the probes show the territory that the scores give" (luck: u8,
 
   expect answer(game, :status, ann).contains("and holds {held} square")
 }
+
+test "liquid in the flame isn't called a pool" {
+  var game = Game(Grid { width: 36, height: 24 }, 1)
+  _ = game.drop(Grain { owner: game.enter("ann"), origin: Spot { x: 18, y: 12 }, angle: 45 })
+  for _ in 0..400 {
+    game.advance()
+    for at in 0..game.flask.grid.area() {
+      spot = game.flask.grid.spot(at)
+      if game.burner.flame.covers(spot) {
+        expect not answer(game, :probe(spot), none).contains("trapped")
+      }
+    }
+  }
+}
