@@ -23,6 +23,8 @@ pub type Game {
   drops: Drops = Table(),
   next_drop_id: DropId = 0,
 }
+  // The pools and territories are those of the flask and the flame that players are shown.
+  claim identical(@survey.value, Survey(@flask.value, @burner.flame))
   // Whoever has solid has a territory, and is on the roster.
   claim every id: PlayerId {
     if owns_solid(@flask.value, id) { @survey.territories.has(id) and @roster.get(id) is not none }

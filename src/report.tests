@@ -59,8 +59,8 @@ test "the map and the probes show the territory that the scores give" (luck: u8,
   _ = game.drop(Grain { owner: ann, origin: Spot { x: 8, y: 8 }, angle })
   game.toss(game.enter("bob"), 20, 8)
 
-  // The burner rests after an odd tick, so it's drawn where the survey saw it.
-  for _ in 0..101 { game.advance() }
+  // The burner moves only every other tick.
+  for _ in 0..each(100, 101) { game.advance() }
 
   rows = answer(game, :map(:owners, none), ann).lines().map(line => copy line)
   var held = 0
