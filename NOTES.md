@@ -26,7 +26,7 @@ SPEC.md is a short brief, so these were decided without its owner.
 - Growth that has stalled keeps its progress, unless the square that it came from melts.
 - A grain lives on after its first square melts, and its arms still point from there.
 - Melting leaves liquid at 50 to 55 degrees.
-- The burner's radius is an eighth of the flask's shorter side, and it moves a square every other tick.
+- The burner's radius is an eighth of the flask's shorter side, and it moves a square as every other tick begins. So it's shown where it was for the last tick's melting and scores.
 - A player may have several connections, but only one seed falling at a time.
 - Anyone may look without joining. Commands and names ignore case.
 - On a coarse map, a character shows the commonest thing in its squares other than cool liquid. Above a scale of 10 it looks at just a sample of them. Rivals are drawn by their initial, so two may look alike.

@@ -199,17 +199,15 @@ fn Game.falling_seeds(self) -> List<Grain> {
 
 pub fn Game.advance(edit self) {
   spec before = old self
-  spec flame = before.burner.flame
 
-  // The flask has one tick, with all the seeds that were falling, and is then surveyed.
-  claim identical(@flask.value, before.flask.next(before.falling_seeds(), flame))
-  claim identical(@survey.value, Survey(@flask.value, flame))
+  // The flask has one tick, with all the seeds that were falling and the flame where it now is.
+  claim identical(@flask.value, before.flask.next(before.falling_seeds(), @burner.flame))
 
   // Each player scores the ground that they then hold.
   claim every id: PlayerId {
     if before.roster.get(id) is some(was) {
       @roster.get(id) is some(player)
-        and player.score == was.score + ground_held(@flask.value, flame, id)
+        and player.score == was.score + ground_held(@flask.value, @burner.flame, id)
     }
   }
 
@@ -242,6 +240,7 @@ pub fn Game.advance(edit self) {
 
   seeds = @falling_seeds()
   falling.land(edit @drops, edit @roster, @flask.value, seeds)
+  @burner.wander(@flask.grid, @flask.squares, @flask.next_tick())
   @flask = Frozen.of(@flask.next(seeds, @burner.flame))
   @survey = Frozen.of(Survey(@flask.value, @burner.flame))
   prove every id: PlayerId {
@@ -256,5 +255,4 @@ pub fn Game.advance(edit self) {
 
   prove every seed in seeds { before.roster.get(seed.owner) is not none }
   @roster.add_scores(@survey.territories)
-  @burner.wander(@flask.grid, @flask.squares, @flask.tick)
 }

@@ -29,14 +29,13 @@ type Step = toss(Seat, Near, Near, Angle) | hang_up(Seat) | pass(Ticks)
 data Account { id: PlayerId, credit: Int = 120, score: Int = 0, falling: (DropId, Grain)? = none }
 
 fn advance_both(edit game: Game, edit accounts: List<Account>) {
-  flame = game.burner.flame
   game.advance()
   for edit account in accounts {
     account.credit = min(account.credit + 1, 120)
     if account.falling.take() is some((id, seed)) {
       took = game.landing(id) == :took
       if took { account.credit -= 40 }
-      if took and not flame.covers(seed.origin) {
+      if took and not game.burner.flame.covers(seed.origin) {
         expect game.flask.at(seed.origin).grain() == seed
       }
     }
