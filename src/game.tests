@@ -1,4 +1,5 @@
 import ./grain { Angle }
+import ./report
 
 const small: Grid = Grid { width: 16, height: 16 }
 
@@ -18,6 +19,9 @@ test "a full game makes room only by forgetting a lapsed player with no ground" 
   expect game.resume("p1", "key") fails :wrong_key
   expect game.seeds_left(second) fails :not_joined
   expect game.player(late).score == 0
+
+  // The forgotten player may still be connected.
+  expect report.answer(game, :status, second) == report.answer(game, :status, none)
 }
 
 type Seat = Int where 0 <= it < 3
