@@ -96,3 +96,14 @@ test "liquid in the flame isn't called a pool" {
     }
   }
 }
+
+test "whoever isn't on the roster is answered as a visitor is" (query: Query, viewer: PlayerId) {
+  var game = Game(Grid { width: 16, height: 16 }, 1)
+  ann = game.enter("ann")
+  game.toss(ann, 4, 4)
+  game.advance()
+  if viewer == ann { return }
+
+  told = answer(game, query, viewer) catch refusal { no(refusal.message) }
+  expect told == (answer(game, query, none) catch refusal { no(refusal.message) })
+}
