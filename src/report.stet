@@ -113,7 +113,9 @@ fn status(game: Game, viewer: PlayerId?) -> Text {
     "the flask is {grid.width} by {grid.height}, and freezes below {degrees(freezing_point)} degrees",
     "the burner is at {flame.center} with radius {flame.radius}, heading for {game.burner.goal}",
   ]
-  if viewer is some(id) {
+
+  // A player who has been replaced in a full game may still be connected.
+  if viewer is some(id) and game.roster.get(id) is not none {
     lines.push(standing(game, id))
     lines.push("you have {game.seeds_left(id).with_noun("seed", "seeds")}")
   }
