@@ -90,3 +90,33 @@ test "a seed in the flame's warm liquid is free" {
   expect game.landing(id) == :too_warm
   expect game.seeds_left(ann) == 3
 }
+
+test "the burner has an eighth of the shorter side, and roams on every other tick" (luck: u8) {
+  var game = Game(Grid { width: 40, height: 24 }, luck), visited = Set<Spot>()
+  for tick in 1..=100 {
+    from = copy game.burner.flame.center
+    game.advance()
+    flame = game.burner.flame
+    expect flame.radius == 3
+    expect (flame.center.x - from.x).abs() + (flame.center.y - from.y).abs() <= 1 - tick % 2
+    visited.add(flame.center)
+  }
+
+  expect visited.size > 10
+}
+
+test "the burner gets round to melting most of the ground" {
+  var game = Game(small, each(0..3))
+  ann = game.join("ann", "key")
+  _ = game.drop(Grain { owner: ann, origin: Spot { x: 8, y: 8 }, angle: 0 })
+
+  var frozen = Set<Int>(), freed = Set<Int>()
+  for _ in 0..1000 {
+    game.advance()
+    for at, square in game.flask.squares {
+      if square.is_solid() { frozen.add(at) } else if frozen.has(at) { freed.add(at) }
+    }
+  }
+
+  expect 2 * freed.size > frozen.size
+}
