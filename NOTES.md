@@ -34,4 +34,4 @@ SPEC.md is a short brief, so these were decided without its owner.
 - There's room for 10,000 players. After that, a newcomer replaces the lowest scorer who holds no ground and hasn't dropped a seed for 7,200 ticks, or else is refused. A replaced player who is still connected can look, and has to join again to play.
 - One address may try 100 joins an hour, and ask 100 questions a second, with bursts of 300. Each repeat of a watch is a question. One that's over the limit is refused, and the watch goes on.
 - The server takes one connection for each 256 KB of its memory limit, if it has the file descriptors, and tells the rest that it's full. An Internet address may hold half of them, and a local one all.
-- A connection is closed after a wrong key, a line of over 256 bytes, or 30 minutes of silence without a watch. A typo doesn't close it.
+- A connection is closed after a wrong key, a line of over 256 bytes, a minute of silence partway through a line, or 30 minutes of silence without a watch. A typo doesn't close it.

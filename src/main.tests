@@ -87,6 +87,13 @@ test "a name belongs to whoever has its key" {
   })
 }
 
+test "no digit of a key is the same for everyone" {
+  with_server(() => {
+    keys = List.filled_by(20, i => copy join("p{i}").trim_prefix("resume p{i} "))
+    for at in 0..32 { expect keys.any(key => key[at] != keys[0][at]) }
+  })
+}
+
 test "of clients that ask for one name at once, just one gets it" {
   with_server(() => {
     replies = simulate(only: [], () => tasks.map_index(3, i => ask("client-{i}", "join ann")))
@@ -230,6 +237,13 @@ test "a silent client is sent away in the end, unless it's watching" {
     wait(31m)
     expect listen("silent", "", 1s) == ["no you were silent for too long"]
     expect listen("watcher", "quit\n", 1s).last() == "ok goodbye"
+  })
+}
+
+test "a client has a minute to go on with a line that it has begun" {
+  with_server(() => {
+    expect listen("a", "help\nsta", 59s).last() == "ok help"
+    expect listen("a", "", 2s) == ["no you were silent for too long"]
   })
 }
 
