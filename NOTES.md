@@ -7,6 +7,8 @@ SPEC.md is a short brief, so these were decided without its owner.
 - **Who gets a square when growth arrives at exactly the same instant?** The side that it came from decides, and the favored side turns with each tick. Seeds that land on one square in one tick all bounce off, and cost nothing.
 - **What makes a pool trapped, and does it score?** It's liquid with no path to the glass or to the burner's flame, so the burner's wake is nobody's. It counts as a player's territory if all the solid around it is theirs.
 - **May one person play under several names?** Nothing stops it but a limit on joins from one address, and each name has its own seeds.
+- **Should a seed that melts as it lands be free?** Here it isn't. One that takes at the flame's edge may melt in that same tick, and its player is told that it took, pays for it and scores nothing. It could be refused as too warm instead.
+- **Should the whole map show every crystal?** Above a scale of 10, it looks at just a sample of the squares, to keep a map cheap. So in the largest flask, a new crystal may be missing from it for half a minute. `map X Y` shows it at once.
 
 ## Rules that must always hold
 1. A crystal grows only into liquid that adjoins it and is cool enough.
@@ -22,14 +24,13 @@ SPEC.md is a short brief, so these were decided without its owner.
 ## Other rules that a player would notice
 - Squares adjoin only along an edge, both for growth and for the liquid of a pool.
 - A seed lands as a tick begins, so it beats growth that arrives in that tick.
-- A seed that takes under the flame may melt in that same tick, and is still paid for.
 - Growth that has stalled keeps its progress, unless the square that it came from melts.
-- A grain lives on after its first square melts, and its arms still point from there.
+- A grain lives on after its first square melts, and its arms still point from there. Pieces that the burner has parted are listed as one grain, as is a player's later seed on that square at that angle.
 - Melting leaves liquid at 50 to 55 degrees.
 - The burner's radius is an eighth of the flask's shorter side, and it moves a square as every other tick begins. So it's shown where it was for the last tick's melting and scores.
 - A player may have several connections, but only one seed falling at a time.
 - Anyone may look without joining. Commands and names ignore case.
-- On a coarse map, a character shows the commonest thing in its squares other than cool liquid. Above a scale of 10 it looks at just a sample of them. Rivals are drawn by their initial, so two may look alike.
+- On a coarse map, a character shows the commonest thing in its squares other than cool liquid. Rivals are drawn by their initial, so two may look alike.
 - A list shows the top 20, and `scores` adds your own place.
 - There's room for 10,000 players. After that, a newcomer replaces the lowest scorer who holds no ground and hasn't dropped a seed for 7,200 ticks, or else is refused. A replaced player who is still connected can look, and has to join again to play.
 - One address may try 100 joins an hour, and ask 100 questions a second, with bursts of 300. Each repeat of a watch is a question. One that's over the limit is refused, and the watch goes on.

@@ -69,8 +69,8 @@ These hold for every game, of any size.
 - Freezing or melting a square leaves its heat unchanged, counting what liquid has yet to release. The flask's heat is always what it began with, plus what the burner gave, less what the bath took.
 
 **The game**
-- A tick moves the flask on once, with all the seeds that were falling. No command changes the flask, a score or a pouch, except that a join to a full game may replace a lapsed player who has no ground and no seed falling.
-- Each tick, a score rises by exactly the player's solid, plus the liquid that they alone have cut off from the glass and the flame. No square counts for two players.
+- A tick moves the flask on once, with all the seeds that were falling. No command changes the flask, a score or a pouch, except that a join to a full game may replace a lapsed player who has no ground and no seed falling. When a player lapses, and which one goes, is only tested.
+- Each tick, a score rises by exactly the player's solid, plus the liquid that they alone have cut off from the glass and the flame. No square counts for two players. The flame that decides this is the one that melted in that tick, and the game keeps it there until the next.
 - A player pays one seed if theirs takes, and otherwise nothing. One grows back every 40 ticks, up to three.
 - A player's drop is accepted just if it's over the flask, and they have a seed and none falling. The game accepts a free name if there's room, and a `resume` just if it has that name's key.
 - A connection drops seeds only for a player that it has joined or resumed as. That it's the latest of those is only tested.
@@ -78,7 +78,7 @@ These hold for every game, of any size.
 
 **Keys**
 - If two games differ only in their keys, every question, join and drop has the same answer or refusal in both, and that stays so after any joins, drops and ticks. A wrong key is refused in the same way, however near it was.
-- That proof stops at the answers that the game hands to a connection, and a new kind of request has to be added to it. That the lines which are sent give no key away is only tested. Nothing checks how long a reply takes, though keys are compared in constant time.
+- That proof stops at the answers that the game hands to a connection, and a new kind of request has to be added to it. That keys are random, and that the lines which are sent give none away, is only tested. Nothing checks how long a reply takes, though keys are compared in constant time.
 
 The rest is only tested: that the clock keeps time, what maps, probes and lists show, the limits on an address, and the protocol, including clients that act at once. Outside a tick, overflow and indexes are checked at run time, and a failed check ends just that connection.
 
