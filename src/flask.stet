@@ -31,8 +31,8 @@ proof fn same_heat_adds_up(a: [Square], b: [Square]) {
   if a.size > 0 { same_heat_adds_up(a[..a.size - 1], b[..b.size - 1]) }
 }
 
-pub fn Flask.new(grid: Grid) -> Flask {
-  Flask { grid, squares: List.filled(grid.area(), Square {}) }
+pub fn Flask.new(grid: Grid, tick: Size = 0) -> Flask {
+  Flask { grid, squares: List.filled(grid.area(), Square {}), tick }
 }
 
 pub fn Flask.at(self, spot: Spot) -> read Square { @squares[@grid.index(spot)] }

@@ -1,6 +1,7 @@
 // The state that all connections share.
 import shared_state { SharedState, Table, Visitor }
 import ./burner { Burner }
+import ./counter
 import ./falling { Drop, DropId, Drops, are_payable, falling_ids, falling_seed, has_seed_falling }
 import ./flask { Flask, Landing }
 import ./flood { Body }
@@ -8,6 +9,7 @@ import ./grain { Grain, PlayerId }
 import ./grid { Grid, Spot }
 import ./keyring { Keyring }
 import ./roster { Name, Player, Roster }
+import ./schedule { Schedule, Stage, no_rounds }
 import ./survey { Survey }
 import ./territory { ground_held, owns_solid }
 
@@ -15,6 +17,8 @@ pub shared port Shared = SharedState<Game>
 
 // Each change copies this record, so its large parts are Frozen or in tables.
 pub type Game {
+  schedule: Schedule,
+  pub readonly tick: Size = 0,
   pub readonly flask: Frozen<Flask>,
   pub readonly survey: Frozen<Survey>,
   pub readonly burner: Burner,
@@ -23,6 +27,8 @@ pub type Game {
   drops: Drops = Table(),
   next_drop_id: DropId = 0,
 }
+  // The flask's own time stands still in a break.
+  claim @is_in_break() or @flask.tick == @tick
   // The pools and territories are those of the flask and the flame that players are shown.
   claim identical(@survey.value, Survey(@flask.value, @burner.flame))
   // Whoever has solid has a territory, and is on the roster.
@@ -34,13 +40,13 @@ pub type Game {
   }
   claim are_payable(@drops, @roster, @flask.value)
   // Only a tick changes the flask, a score or a pouch.
-  claim every method except [advance] { @stands_as(old self) }
+  claim every method except [advance, rest] { @stands_as(old self) }
   claim every method { @keeps_keys(old self) and @forgets_only_lapsed(old self) }
 
 spec fn Game.forgets_only_lapsed(self, before: Game) -> Bool {
   every id: PlayerId {
     if before.roster.get(id) is some(was) and @roster.get(id) is none {
-      before.roster.is_full() and was.has_lapsed(before.flask.tick)
+      before.roster.is_full() and was.has_lapsed(before.tick)
     }
   }
 }
@@ -54,7 +60,8 @@ spec fn Game.keeps_keys(self, before: Game) -> Bool {
 }
 
 spec fn Game.stands_as(self, before: Game) -> Bool {
-  identical(@flask, before.flask)
+  @tick == before.tick
+    and identical(@flask, before.flask)
     and identical(@survey, before.survey)
     and identical(@burner, before.burner)
     and every id: PlayerId {
@@ -65,7 +72,9 @@ spec fn Game.stands_as(self, before: Game) -> Bool {
 }
 
 pub spec fn Game.differs_only_in_keys(self, other: Game) -> Bool {
-  identical(@roster, other.roster)
+  @schedule == other.schedule
+    and @tick == other.tick
+    and identical(@roster, other.roster)
     and identical(@flask, other.flask)
     and identical(@survey, other.survey)
     and identical(@burner, other.burner)
@@ -73,10 +82,11 @@ pub spec fn Game.differs_only_in_keys(self, other: Game) -> Bool {
     and @next_drop_id == other.next_drop_id
 }
 
-pub fn Game.new(grid: Grid, luck: Int) -> Game {
+pub fn Game.new(grid: Grid, luck: Int, schedule: Schedule = no_rounds) -> Game {
   flask = Flask(grid)
   burner = Burner(grid, luck)
-  Game { survey: Frozen.of(Survey(flask, burner.flame)), flask: Frozen.of(flask), burner }
+  survey = Survey(flask, burner.flame)
+  Game { schedule, flask: Frozen.of(flask), survey: Frozen.of(survey), burner }
 }
 
 fn Game.visit_tables(edit self, edit visitor: Visitor) {
@@ -98,6 +108,10 @@ pub table Refusal  | message: Str {
   no_seeds         | "you have no seeds; wait for one to grow back"
   already_falling  | "you already have a seed falling"
 }
+
+pub fn Game.stage(self) -> Stage { @schedule.stage_at(@tick) }
+
+pub fn Game.is_in_break(self) -> Bool { @stage() is :over(_, _) }
 
 pub fn Game.check_inside(self, spot: Spot) {
   if not @flask.grid.has(spot) { fail Refusal.outside_flask }
@@ -121,12 +135,12 @@ pub fn Game.join(edit self, name: Name, key: Str) -> PlayerId {
   }
 
   if @roster.has_name(name) { fail Refusal.name_taken }
-  if @roster.is_full() and @roster.make_room(@survey.territories, @flask.tick) is some(leaver) {
+  if @roster.is_full() and @roster.make_room(@survey.territories, @tick) is some(leaver) {
     @keyring.remove(leaver)
   }
 
   if @roster.is_full() { fail Refusal.roster_full }
-  id = @roster.add(name, @flask.tick)
+  id = @roster.add(name, @tick)
   @keyring.add(id, key)
   id
 }
@@ -148,6 +162,7 @@ pub fn Game.player(self, id: PlayerId) -> read Player {
   @roster.get(id) else fail Refusal.not_joined
 }
 
+// This goes by the flask's time, so no seed grows back in a break.
 pub fn Game.seeds_left(self, id: PlayerId) -> Int { @player(id).pouch.seeds(@flask.tick) }
 
 // Seeds wait for the next tick and land together, so being quicker within a tick gains nothing.
@@ -172,7 +187,7 @@ pub fn Game.drop(edit self, seed: Grain) -> DropId {
   // Seeds are paid for as they take, so two that were falling could spend the same one.
   if has_seed_falling(@drops, seed.owner) { fail Refusal.already_falling }
 
-  @roster.note_play(seed.owner, @flask.tick)
+  @roster.note_play(seed.owner, @tick)
   id = @next_drop_id
   @next_drop_id += 1
   @drops.put(id, Drop { seed })
@@ -199,13 +214,18 @@ fn Game.falling_seeds(self) -> List<Grain> {
 
 pub fn Game.advance(edit self) {
   spec before = old self
+  spec is_played = not before.is_in_break()
+
+  claim @tick == before.tick + 1
 
   // The flask has one tick, with all the seeds that were falling and the flame where it now is.
-  claim identical(@flask.value, before.flask.next(before.falling_seeds(), @burner.flame))
+  claim if is_played {
+    identical(@flask.value, before.flask.next(before.falling_seeds(), @burner.flame))
+  }
 
   // Each player scores the ground that they then hold.
   claim every id: PlayerId {
-    if before.roster.get(id) is some(was) {
+    if is_played and before.roster.get(id) is some(was) {
       @roster.get(id) is some(player)
         and player.score == was.score + ground_held(@flask.value, @burner.flame, id)
     }
@@ -213,7 +233,7 @@ pub fn Game.advance(edit self) {
 
   // A player pays one seed if theirs takes, and otherwise nothing.
   claim every id: PlayerId {
-    if before.roster.get(id) is some(was) and @roster.get(id) is some(player) {
+    if is_played and before.roster.get(id) is some(was) and @roster.get(id) is some(player) {
       dropped = before.falling_seeds()
       has_taken = any seed in dropped {
         seed.owner == id and before.flask.should_take(dropped, seed)
@@ -229,7 +249,7 @@ pub fn Game.advance(edit self) {
 
   // Every seed lands, and its player is told truly whether it took.
   claim every id: DropId {
-    if falling_seed(before.drops, id) is some(seed) {
+    if is_played and falling_seed(before.drops, id) is some(seed) {
       @drops.get(id)?.landing is some(landing)
         and (landing is :took) == before.flask.should_take(before.falling_seeds(), seed)
     }
@@ -238,10 +258,13 @@ pub fn Game.advance(edit self) {
   claim never panics except [counter.add, counter.tick_after]
   claim terminates
 
+  if @is_in_break() { return @rest() }
+
   seeds = @falling_seeds()
   falling.land(edit @drops, edit @roster, @flask.value, seeds)
   @burner.wander(@flask.grid, @flask.squares, @flask.next_tick())
   @flask = Frozen.of(@flask.next(seeds, @burner.flame))
+  @tick = @flask.tick
   @survey = Frozen.of(Survey(@flask.value, @burner.flame))
   prove every id: PlayerId {
     if owns_solid(@flask.value, id) {
@@ -255,4 +278,16 @@ pub fn Game.advance(edit self) {
 
   prove every seed in seeds { before.roster.get(seed.owner) is not none }
   @roster.add_scores(@survey.territories)
+}
+
+// A tick of a break. The last one opens the next round.
+fn Game.rest(edit self) {
+  proved require @is_in_break()
+
+  @tick = counter.tick_after(@tick, 1)
+  if @schedule.stage_at(@tick) is :over(_, _) { return }
+
+  @flask = Frozen.of(Flask(@flask.grid, @tick))
+  @survey = Frozen.of(Survey(@flask.value, @burner.flame))
+  @roster.start_round()
 }

@@ -120,3 +120,25 @@ test "the burner gets round to melting most of the ground" {
 
   expect 2 * freed.size > frozen.size
 }
+
+test "a break keeps everything as it ended, and the next round keeps none of it" (luck: u8) {
+  var game = Game(small, luck, Schedule { round_ticks: 20, break_ticks: 45 })
+  ann = game.join("ann", "key")
+  for at in [0, 8, 15] {
+    _ = game.drop(Grain { owner: ann, origin: Spot { x: at, y: at }, angle: 0 })
+    game.advance()
+  }
+
+  while game.tick < 20 { game.advance() }
+  ended = copy game
+  expect ended.player(ann).score > 0 and ended.seeds_left(ann) < 2
+  while game.tick < 64 { game.advance() }
+  expect game.flask.squares == ended.flask.squares
+  expect game.player(ann) == ended.player(ann) and game.seeds_left(ann) == ended.seeds_left(ann)
+
+  game.advance()
+  expect game.flask.squares == Flask(small).squares and game.survey.grains.is_empty()
+  expect game.burner.flame == ended.burner.flame and game.burner.goal == ended.burner.goal
+  expect game.player(ann).score == 0 and game.seeds_left(ann) == 3
+  expect game.resume("ann", "key") == ann
+}

@@ -7,6 +7,7 @@ import ./clock
 import ./game { Game, Shared }
 import ./grid { Grid, Length }
 import ./keyring
+import ./schedule { BreakTicks, RoundTicks, Schedule }
 import ./secrecy
 import ./talk
 
@@ -19,18 +20,25 @@ claim never uses Game.drop except [talk.handle_connection]
 
 type Pause = Duration where 1ms <= it <= 1m
 
-data Options is cli.Cli {
-  listen: net.Address,   // where players connect
-  width: Length = 360,   // the flask's width in squares
-  height: Length = 240,  // the flask's height in squares
-  tick: Pause = 500ms,   // the time between ticks
-  luck: Int?,            // a number that fixes the burner's random choices
+data Options {
+  listen: net.Address,             // where players connect
+  width: Length = 360,             // the flask's width in squares
+  height: Length = 240,            // the flask's height in squares
+  tick: Pause = 500ms,             // the time between ticks
+  luck: Int?,                      // a number that fixes the burner's random choices
+  round_ticks: RoundTicks = 2400,  // the ticks in a round, or 0 for an endless game
+  break_ticks: BreakTicks = 60,    // the ticks between rounds
 }
+
+Options is cli.Cli { round_ticks as "--round", break_ticks as "--break" }
 
 // The exit code is 2 for a bad option, and 1 for any other failure.
 fn main() {
-  Options { listen: address, width, height, tick, luck } = cli.read<Options>("flask")
-  with Shared = game.share(Game(Grid { width, height }, luck else Random.below(1 << 62))) {
+  Options { listen: address, width, height, tick, luck, round_ticks, break_ticks } =
+    cli.read<Options>("flask")
+  grid = Grid { width, height }
+  schedule = Schedule { round_ticks, break_ticks }
+  with Shared = game.share(Game(grid, luck else Random.below(1 << 62), schedule)) {
     has_listened = listener.serve(
       address.host,
       address.port,

@@ -9,7 +9,11 @@ const welcome = "ok welcome to Seeds in the Flask; try help\n"
 fn with_server(scenario: fn()) { with_server_ticking(500ms, scenario) }
 
 fn with_server_ticking(tick: Duration, scenario: fn()) {
-  flags = "--listen 127.0.0.1:8090 --width 32 --height 24 --luck 1 --tick {tick}"
+  with_options("--width 32 --height 24 --luck 1 --tick {tick}", scenario)
+}
+
+fn with_options(options: Str, scenario: fn()) {
+  flags = "--listen 127.0.0.1:8090 {options}"
   scenarios.run(main, settings: flags.words().list(), scenario)
 }
 
@@ -285,4 +289,36 @@ test "others are told the same, whatever a player's key is" {
   (other_key, other_replies) = overheard()
   expect key != other_key and key.size == 32
   expect replies == other_replies
+}
+
+test "a round is 2400 ticks and a break 60, unless the options say otherwise" {
+  with_server(() => {
+    expect ask("a", "status").contains("\n  round 1 ends at tick 2400\n")
+  })
+
+  with_options("--width 16 --height 16 --round 1", () => {
+    wait(1s)
+    expect ask("a", "status").contains("\n  round 1 is over; round 2 opens at tick 61\n")
+  })
+}
+
+test "a round or a break that's out of range is a bad option" {
+  bad = each("--break 0", "--break 10001", "--round -1", "--round 1000001")
+  scenarios.run(main, autostart: false, () => {
+    since = checkpoint()
+    scenarios.start("--listen 127.0.0.1:8090 {bad}".words().map(word => copy word))
+    expect since.exit_codes() == [2]
+  })
+}
+
+test "a watch keeps its pace through a break, and into the next round" {
+  with_options("--width 16 --height 16 --round 4 --break 8", () => {
+    expect listen("a", "watch map\n", 9s) == [
+      "ok owners at tick 0",
+      "ok owners at tick 4; round 1 is over",
+      "ok owners at tick 8; round 1 is over",
+      "ok owners at tick 12",
+      "ok owners at tick 16; round 2 is over",
+    ]
+  })
 }

@@ -43,9 +43,14 @@ fn degrees(temperature: Int) -> Text {
   "{temperature / degree}.{temperature % degree * 10 / degree}"
 }
 
+fn when(game: Game) -> Text {
+  now = "at tick {game.tick}"
+  if game.stage() is :over(round, _) { "{now}; round {round} is over" } else { now }
+}
+
 fn map(game: Game, layer: Layer, focus: Focus?, viewer: PlayerId?) -> Text {
   if focus is some(close_up) { game.check_inside(close_up.center) }
-  ok("{layer.name} at tick {game.flask.tick}", chart.draw(game, layer, focus, viewer))
+  ok("{layer.name} {when(game)}", chart.draw(game, layer, focus, viewer))
 }
 
 fn probe(game: Game, spot: Spot) -> Text {
@@ -97,7 +102,7 @@ fn scores(game: Game, viewer: PlayerId?) -> Text {
     if place < max_listed or id == viewer { lines.push("{place + 1}. {standing(game, id)}") }
   }
 
-  ok("{ranking.size.with_noun("player", "players")} at tick {game.flask.tick}", lines)
+  ok("{ranking.size.with_noun("player", "players")} {when(game)}", lines)
 }
 
 fn standing(game: Game, id: PlayerId) -> Text {
@@ -114,11 +119,18 @@ fn status(game: Game, viewer: PlayerId?) -> Text {
     "the burner is at {flame.center} with radius {flame.radius}, heading for {game.burner.goal}",
   ]
 
+  match game.stage() {
+    :endless => {}
+    :playing(round, ends_at) => lines.push("round {round} ends at tick {ends_at}")
+    :over(round, next_opens_at) =>
+      lines.push("round {round} is over; round {round + 1} opens at tick {next_opens_at}")
+  }
+
   // A player who has been replaced in a full game may still be connected.
   if viewer is some(id) and game.roster.get(id) is not none {
     lines.push(standing(game, id))
     lines.push("you have {game.seeds_left(id).with_noun("seed", "seeds")}")
   }
 
-  ok("tick {game.flask.tick}", lines)
+  ok("tick {game.tick}", lines)
 }

@@ -146,6 +146,19 @@ pub fn Roster.add_scores(edit self, territories: Map<PlayerId, Int>) {
   }
 }
 
+pub fn Roster.start_round(edit self) {
+  claim never panics
+  claim every id: PlayerId {
+    @get(id) == (old self).get(id).map(was => Player { ..was, score: 0, pouch: Pouch() })
+  }
+
+  for id in @players.keys() {
+    edit player = @players.at_to_edit(id)
+    player.score = 0
+    player.pouch = Pouch()
+  }
+}
+
 // The best score first, and ties by name.
 pub fn Roster.ranking(self) -> List<PlayerId> {
   var rows = List<(Int, Text, PlayerId)>()

@@ -85,7 +85,7 @@ fn Session.schedule(edit self, query: Query) {
   @watch = Watch { query, due_tick: current_tick() + ticks_per_frame }
 }
 
-fn current_tick() -> Int { shared_state.read(Shared, game => game.flask.tick) }
+fn current_tick() -> Int { shared_state.read(Shared, game => game.tick) }
 
 fn Session.run(edit self, request: Command) -> Text {
   match request {
