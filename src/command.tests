@@ -31,5 +31,6 @@ test "help fits a terminal" { expect help_lines().all(line => line.size <= 78) }
 test "each list is asked for by its name" {
   expect parse("grains") == :show(:grains)
   expect parse("pools") == :show(:pools)
+  expect parse("wins") == :show(:wins)
   expect parse("watch scores") == :watch(:scores)
 }

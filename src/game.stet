@@ -39,7 +39,7 @@ pub type Game {
     if @drops.has(id) { id < @next_drop_id }
   }
   claim are_payable(@drops, @roster, @flask.value)
-  // Only a tick changes the flask, a score or a pouch.
+  // Only a tick changes the flask, a score, a pouch or a count of wins.
   claim every method except [advance, rest] { @stands_as(old self) }
   claim every method { @keeps_keys(old self) and @forgets_only_lapsed(old self) }
 
@@ -66,7 +66,7 @@ spec fn Game.stands_as(self, before: Game) -> Bool {
     and identical(@burner, before.burner)
     and every id: PlayerId {
       if before.roster.get(id) is some(was) and @roster.get(id) is some(player) {
-        player.score == was.score and player.pouch == was.pouch
+        player.score == was.score and player.pouch == was.pouch and player.wins == was.wins
       }
     }
 }
@@ -278,6 +278,7 @@ pub fn Game.advance(edit self) {
 
   prove every seed in seeds { before.roster.get(seed.owner) is not none }
   @roster.add_scores(@survey.territories)
+  if @schedule.stage_at(@tick) is :over(_, _) { @roster.award_wins() }
 }
 
 // A tick of a break. The last one opens the next round.

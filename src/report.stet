@@ -3,7 +3,7 @@ import ./chart { Focus, Layer, grain_marks }
 import ./command { Query }
 import ./flask { Landing }
 import ./flood { Body }
-import ./game { Game }
+import ./game { Game, Refusal }
 import ./grain { Grain, PlayerId }
 import ./grid { Spot }
 import ./square { degree, freezing_point }
@@ -24,6 +24,7 @@ pub fn answer(game: Game, query: Query, viewer: PlayerId?) -> Text {
     :grains => grains(game)
     :pools => pools(game)
     :scores => scores(game, viewer)
+    :wins => wins(game, viewer)
     :status => status(game, viewer)
   }
 }
@@ -95,13 +96,22 @@ fn pools(game: Game) -> Text {
 }
 
 // Lists the leaders, and the viewer too, however far behind.
-fn scores(game: Game, viewer: PlayerId?) -> Text {
-  ranking = game.roster.ranking()
+fn places(
+  ranking: [PlayerId],
+  viewer: PlayerId?,
+  describe: fn(PlayerId) -> Text fails Refusal,
+) -> List<Text> {
   var lines = List<Text>()
   for place, id in ranking {
-    if place < max_listed or id == viewer { lines.push("{place + 1}. {standing(game, id)}") }
+    if place < max_listed or id == viewer { lines.push("{place + 1}. {describe(id)}") }
   }
 
+  lines
+}
+
+fn scores(game: Game, viewer: PlayerId?) -> Text {
+  ranking = game.roster.ranking(player => player.score)
+  lines = places(ranking, viewer, id => standing(game, id))
   ok("{ranking.size.with_noun("player", "players")} {when(game)}", lines)
 }
 
@@ -109,6 +119,16 @@ fn standing(game: Game, id: PlayerId) -> Text {
   player = game.player(id)
   points = player.score.with_noun("point", "points")
   "{player.name} has {points} and holds {squares(game.survey.territory(id))}"
+}
+
+fn wins(game: Game, viewer: PlayerId?) -> Text {
+  ranking = game.roster.ranking(player => if player.wins > 0 { player.wins } else { none })
+  lines = places(ranking, viewer, id => {
+    player = game.player(id)
+    "{player.name} has {player.wins.with_noun("win", "wins")}"
+  })
+
+  ok(ranking.size.with_noun("winner", "winners"), lines)
 }
 
 fn status(game: Game, viewer: PlayerId?) -> Text {

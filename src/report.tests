@@ -1,6 +1,7 @@
 import ./grain { Angle }
 import ./grid { Coordinate, Grid }
 import ./roster { Name }
+import ./schedule { Schedule }
 
 fn Game.enter(edit self, name: Name) -> PlayerId { @join(name, "key") }
 
@@ -106,4 +107,31 @@ test "whoever isn't on the roster is answered as a visitor is" (query: Query, vi
 
   told = answer(game, query, viewer) catch refusal { no(refusal.message) }
   expect told == (answer(game, query, none) catch refusal { no(refusal.message) })
+}
+
+fn quick_game() -> Game {
+  Game(Grid { width: 64, height: 64 }, 3, Schedule { round_ticks: 1, break_ticks: 1 })
+}
+
+// Plays a round of a quick game and its break. Each of `winners` scores one point.
+fn Game.play_round(edit self, winners: [PlayerId]) {
+  for i, id in winners { @toss(id, 2 * i, 0) }
+  for _ in 0..2 { @advance() }
+}
+
+test "wins are listed most first and then by name, with the place of a viewer who has one" {
+  var game = quick_game()
+  zoe = game.enter("zoe")
+  idle = game.enter("idle")
+  crowd = List.filled_by(22, i => game.enter("p{40 - i}"))
+  game.play_round([zoe])
+  expect answer(game, :wins, idle) == "  1. zoe has 1 win\nok 1 winner\n"
+
+  game.play_round(crowd + [zoe])
+  told = answer(game, :wins, none)
+  expect told.starts_with("  1. zoe has 2 wins\n  2. p19 has 1 win\n")
+  expect told.ends_with("  20. p37 has 1 win\nok 23 winners\n")
+  expect answer(game, :wins, each(zoe, idle)) == told
+  expect answer(game, :wins, crowd[0])
+    .ends_with("  20. p37 has 1 win\n  23. p40 has 1 win\nok 23 winners\n")
 }

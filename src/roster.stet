@@ -22,6 +22,7 @@ pub type Player {
   pub readonly name: Name,
   last_played_tick: Size,
   pub readonly score: Int = 0,
+  pub readonly wins: Int = 0,
   pub readonly pouch: Pouch = Pouch(),
 }
 
@@ -77,7 +78,8 @@ pub fn Roster.add(edit self, name: Name, tick: Size) -> PlayerId {
   id
 }
 
-// Forgets the lowest scorer among the lapsed players who hold no ground, and returns who that was.
+// Of the lapsed players who hold no ground, forgets the one with the fewest wins, and then the
+// lowest score. Returns who that was.
 pub fn Roster.make_room(edit self, territories: Map<PlayerId, Int>, tick: Size) -> PlayerId? {
   claim if result is some(id) { @get(id) is none }
   claim every id, _ in territories { identical(@get(id), (old self).get(id)) }
@@ -89,7 +91,7 @@ pub fn Roster.make_room(edit self, territories: Map<PlayerId, Int>, tick: Size) 
   lapsed = @players.keys_where((_, player) => player.has_lapsed(tick))
   prove every id in lapsed { @players.get(id) is some(player) and player.has_lapsed(tick) }
   landless = lapsed.filter(id => not territories.has(id))
-  leaver = landless.min_by(id => (@players.at(id).score, id)) else return none
+  leaver = landless.min_by(id => (@players.at(id).wins, @players.at(id).score, id)) else return none
   @ids.remove(@players.at(leaver).name)
   @players.remove(leaver)
   leaver
@@ -146,6 +148,48 @@ pub fn Roster.add_scores(edit self, territories: Map<PlayerId, Int>) {
   }
 }
 
+// The player has scored, and nobody has scored more.
+pub spec fn Roster.is_top_scorer(self, id: PlayerId) -> Bool {
+  @get(id) is some(player) and player.score > 0 and every other: PlayerId {
+    if @get(other) is some(rival) { rival.score <= player.score }
+  }
+}
+
+pub fn Roster.top_score(self) -> Int {
+  claim never panics
+  claim every id: PlayerId {
+    @is_top_scorer(id) == (result > 0 and @get(id)?.score == result)
+  }
+
+  @players.keys().map(id => @players.at(id).score).max() else 0
+}
+
+pub fn Roster.top_scorers(self) -> Set<PlayerId> {
+  claim never panics
+  claim every id: PlayerId { result.has(id) == @is_top_scorer(id) }
+
+  top = @top_score()
+  Set.of(@players.keys_where((_, player) => top > 0 and player.score == top))
+}
+
+pub fn Roster.award_wins(edit self) {
+  claim never panics except [counter.add]
+  claim every id: PlayerId {
+    if (old self).get(id) is some(before) {
+      @get(id) is some(after)
+        and after.wins == before.wins + (if (old self).is_top_scorer(id) { 1 } else { 0 })
+        and after == Player { ..before, wins: after.wins }
+    } else {
+      @get(id) is none
+    }
+  }
+
+  for id in @top_scorers() {
+    edit player = @players.at_to_edit(id)
+    player.wins = counter.add(player.wins, 1)
+  }
+}
+
 pub fn Roster.start_round(edit self) {
   claim never panics
   claim every id: PlayerId {
@@ -159,10 +203,13 @@ pub fn Roster.start_round(edit self) {
   }
 }
 
-// The best score first, and ties by name.
-pub fn Roster.ranking(self) -> List<PlayerId> {
+// The highest first, and ties by name. A player whose `measure` is none is left out.
+pub fn Roster.ranking(self, measure: fn(Player) -> Int?) -> List<PlayerId> {
   var rows = List<(Int, Text, PlayerId)>()
-  @players.each((id, player) => rows.push((-player.score, player.name, id)))
+  @players.each((id, player) => {
+    if measure(player) is some(amount) { rows.push((-amount, player.name, id)) }
+  })
+
   rows.sort()
   rows.map(row => row.2)
 }

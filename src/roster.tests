@@ -14,3 +14,29 @@ test "the lowest scorer who has lapsed and holds no ground is the first to be fo
   expect roster.make_room(territories, 7200) is none
   expect roster.make_room(territories, 7201) == active
 }
+
+test "each top scorer gains one win, unless the top score is 0" {
+  var roster = Roster()
+  ids = [roster.add("ann", 0), roster.add("bob", 0), roster.add("cy", 0)]
+  roster.award_wins()
+  expect ids.all(id => roster.get(id)?.wins == 0)
+
+  roster.add_scores(Map.of_pairs([(ids[0], 2), (ids[1], 1), (ids[2], 2)]))
+  roster.award_wins()
+  expect ids.filter_map(id => roster.get(id)?.wins) == [1, 0, 1]
+}
+
+test "fewest wins is forgotten first, and a name's next owner has none" {
+  var roster = Roster()
+  champion = roster.add("champion", 0)
+  leader = roster.add("leader", 0)
+  roster.add_scores(Map.of_pairs([(champion, 1)]))
+  roster.award_wins()
+  roster.start_round()
+  roster.add_scores(Map.of_pairs([(leader, 9)]))
+
+  expect roster.make_room(Map(), 7200) == leader
+  expect roster.make_room(Map(), 7200) == champion
+  heir = roster.add("champion", 7200)
+  expect roster.get(heir)?.wins == 0
+}
