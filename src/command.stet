@@ -14,7 +14,15 @@ pub type Command =
   | quit
 
 // A question that changes nothing, and that anyone may ask.
-pub type Query = map(Layer, Focus?) | probe(Spot) | grains | pools | scores | wins | status
+pub type Query =
+  | map(Layer, Focus?)
+  | probe(Spot)
+  | grains
+  | pools
+  | scores
+  | results
+  | wins
+  | status
 
 table Verb | arguments: Str          | purpose: Str {
   join     | "NAME"                  | "take a new name: a-z, then up to 15 of a-z 0-9 _"
@@ -25,6 +33,7 @@ table Verb | arguments: Str          | purpose: Str {
   grains   | ""                      | "list the largest grains"
   pools    | ""                      | "list the largest trapped pools"
   scores   | ""                      | "list the leaders: a point a tick for each square"
+  results  | ""                      | "list the latest rounds, and who won them"
   wins     | ""                      | "list the players who have won the most rounds"
   status   | ""                      | "show the burner, your seeds and your score"
   watch    | "map|probe|scores|..."  | "repeat that, until you send another line"
@@ -68,6 +77,7 @@ fn parse_query(words: [Str]) -> Query? {
     ["grains"] => :grains
     ["pools"] => :pools
     ["scores"] => :scores
+    ["results"] => :results
     ["wins"] => :wins
     ["status"] => :status
     else => none

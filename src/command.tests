@@ -31,6 +31,7 @@ test "help fits a terminal" { expect help_lines().all(line => line.size <= 78) }
 test "each list is asked for by its name" {
   expect parse("grains") == :show(:grains)
   expect parse("pools") == :show(:pools)
+  expect parse("watch results") == :watch(:results)
   expect parse("wins") == :show(:wins)
   expect parse("watch scores") == :watch(:scores)
 }

@@ -8,6 +8,7 @@ import ./flood { Body }
 import ./grain { Grain, PlayerId }
 import ./grid { Grid, Spot }
 import ./keyring { Keyring }
+import ./results { Results }
 import ./roster { Name, Player, Roster }
 import ./schedule { Schedule, Stage, no_rounds }
 import ./survey { Survey }
@@ -23,6 +24,7 @@ pub type Game {
   pub readonly survey: Frozen<Survey>,
   pub readonly burner: Burner,
   pub readonly roster: Roster = Roster(),
+  pub readonly results: Results = Results(),
   keyring: Keyring = Keyring(),
   drops: Drops = Table(),
   next_drop_id: DropId = 0,
@@ -39,7 +41,7 @@ pub type Game {
     if @drops.has(id) { id < @next_drop_id }
   }
   claim are_payable(@drops, @roster, @flask.value)
-  // Only a tick changes the flask, a score, a pouch or a count of wins.
+  // Only a tick changes the flask, a score, a pouch, a count of wins or the results.
   claim every method except [advance, rest] { @stands_as(old self) }
   claim every method { @keeps_keys(old self) and @forgets_only_lapsed(old self) }
 
@@ -64,6 +66,7 @@ spec fn Game.stands_as(self, before: Game) -> Bool {
     and identical(@flask, before.flask)
     and identical(@survey, before.survey)
     and identical(@burner, before.burner)
+    and identical(@results, before.results)
     and every id: PlayerId {
       if before.roster.get(id) is some(was) and @roster.get(id) is some(player) {
         player.score == was.score and player.pouch == was.pouch and player.wins == was.wins
@@ -78,6 +81,7 @@ pub spec fn Game.differs_only_in_keys(self, other: Game) -> Bool {
     and identical(@flask, other.flask)
     and identical(@survey, other.survey)
     and identical(@burner, other.burner)
+    and identical(@results, other.results)
     and identical(@drops, other.drops)
     and @next_drop_id == other.next_drop_id
 }
@@ -278,7 +282,10 @@ pub fn Game.advance(edit self) {
 
   prove every seed in seeds { before.roster.get(seed.owner) is not none }
   @roster.add_scores(@survey.territories)
-  if @schedule.stage_at(@tick) is :over(_, _) { @roster.award_wins() }
+  if @schedule.stage_at(@tick) is :over(round, _) {
+    @roster.award_wins()
+    @results.record(round, @roster)
+  }
 }
 
 // A tick of a break. The last one opens the next round.

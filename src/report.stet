@@ -6,6 +6,7 @@ import ./flood { Body }
 import ./game { Game, Refusal }
 import ./grain { Grain, PlayerId }
 import ./grid { Spot }
+import ./results { RoundResult }
 import ./square { degree, freezing_point }
 
 const max_listed = 20
@@ -24,6 +25,7 @@ pub fn answer(game: Game, query: Query, viewer: PlayerId?) -> Text {
     :grains => grains(game)
     :pools => pools(game)
     :scores => scores(game, viewer)
+    :results => results(game)
     :wins => wins(game, viewer)
     :status => status(game, viewer)
   }
@@ -119,6 +121,19 @@ fn standing(game: Game, id: PlayerId) -> Text {
   player = game.player(id)
   points = player.score.with_noun("point", "points")
   "{player.name} has {points} and holds {squares(game.survey.territory(id))}"
+}
+
+fn results(game: Game) -> Text {
+  lines = game.results.latest.map(entry => "round {entry.round}: {describe_result(entry.value)}")
+  ok(game.results.rounds_finished().with_noun("round", "rounds"), lines)
+}
+
+fn describe_result(entry: RoundResult) -> Text {
+  if entry.winners.is_empty() { return "nobody won" }
+
+  var names = entry.winners.first_items(max_listed).join(", ")
+  if entry.winners.size > max_listed { names.add(" and {entry.winners.size - max_listed} more") }
+  "{names} won with {entry.top_score.with_noun("point", "points")}"
 }
 
 fn wins(game: Game, viewer: PlayerId?) -> Text {

@@ -135,3 +135,27 @@ test "wins are listed most first and then by name, with the place of a viewer wh
   expect answer(game, :wins, crowd[0])
     .ends_with("  20. p37 has 1 win\n  23. p40 has 1 win\nok 23 winners\n")
 }
+
+test "a result names 20 winners at most, by name" {
+  var game = quick_game()
+  crowd = List.filled_by(23, i => game.enter("p{32 - i}"))
+  game.play_round(crowd)
+  game.play_round(crowd[3..])
+  game.play_round([])
+
+  names = List.filled_by(20, i => "p{10 + i}").join(", ")
+  expect answer(game, :results, none) == """
+      round 3: nobody won
+      round 2: {names} won with 1 point
+      round 1: {names} and 3 more won with 1 point
+    ok 3 rounds
+
+    """
+}
+
+test "the last 20 results are listed, and all are counted" {
+  var game = quick_game()
+  for _ in 0..22 { game.play_round([]) }
+  lines = List.filled_by(20, i => "  round {22 - i}: nobody won\n")
+  expect answer(game, :results, none) == lines.join("") + "ok 22 rounds\n"
+}
