@@ -5,10 +5,12 @@ import ./flask { Flask, Landing }
 import ./grain { Grain, PlayerId }
 import ./roster { Roster }
 
-// A seed that was dropped. It has no landing until the next tick.
+// A seed that was dropped. It has no landing until the next played tick.
 pub data Drop { seed: Grain, landing: Landing? = none }
 
-pub type DropId = Int
+// A numbered drop is kept until its connection is done with it. A player's opening seed is dropped
+// in a break, and kept until the next one.
+pub type DropId = numbered(Int) | opening(PlayerId)
 pub type Drops = Table<DropId, Drop>
 
 pub spec fn falling_seed(drops: Drops, id: DropId) -> Grain? {
@@ -23,12 +25,24 @@ pub spec fn are_payable(drops: Drops, roster: Roster, flask: Flask) -> Bool {
       flask.grid.has(seed.origin)
         and roster.get(seed.owner) is some(player)
         and player.pouch.seeds(flask.tick) > 0
-        and not player.has_lapsed(flask.tick)
         and every other: DropId {
           other == id or falling_seed(drops, other)?.owner != seed.owner
         }
     }
   }
+}
+
+pub fn has_opening_waiting(drops: Drops, owner: PlayerId) -> Bool {
+  drops.get(:opening(owner)) is some(drop) and drop.landing is none
+}
+
+pub fn forget_openings(edit drops: Drops) {
+  claim never panics
+  claim every id: DropId {
+    drops.get(id) == if id is :opening(_) { none } else { (old drops).get(id) }
+  }
+
+  drops.retain((id, _) => id is :numbered(_))
 }
 
 pub fn has_seed_falling(drops: Drops, owner: PlayerId) -> Bool {

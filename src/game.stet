@@ -27,7 +27,7 @@ pub type Game {
   pub readonly results: Results = Results(),
   keyring: Keyring = Keyring(),
   drops: Drops = Table(),
-  next_drop_id: DropId = 0,
+  next_drop_number: Int = 0,
 }
   // The flask's own time stands still in a break.
   claim @is_in_break() or @flask.tick == @tick
@@ -37,10 +37,19 @@ pub type Game {
   claim every id: PlayerId {
     if owns_solid(@flask.value, id) { @survey.territories.has(id) and @roster.get(id) is not none }
   }
-  claim every id: DropId {
-    if @drops.has(id) { id < @next_drop_id }
+  claim every number: Int {
+    if @drops.has(:numbered(number)) { number < @next_drop_number }
   }
-  claim are_payable(@drops, @roster, @flask.value)
+  // Only opening seeds wait through a break, which may be long enough for their players to lapse.
+  claim every id: DropId {
+    if falling_seed(@drops, id) is some(seed) {
+      @flask.grid.has(seed.origin) and @roster.get(seed.owner) is some(player) and match id {
+        :opening(owner) => owner == seed.owner
+        :numbered(_) => not @is_in_break() and not player.has_lapsed(@tick)
+      }
+    }
+  }
+  claim @is_in_break() or are_payable(@drops, @roster, @flask.value)
   // Only a tick changes the flask, a score, a pouch, a count of wins or the results.
   claim every method except [advance, rest] { @stands_as(old self) }
   claim every method { @keeps_keys(old self) and @forgets_only_lapsed(old self) }
@@ -83,7 +92,7 @@ pub spec fn Game.differs_only_in_keys(self, other: Game) -> Bool {
     and identical(@burner, other.burner)
     and identical(@results, other.results)
     and identical(@drops, other.drops)
-    and @next_drop_id == other.next_drop_id
+    and @next_drop_number == other.next_drop_number
 }
 
 pub fn Game.new(grid: Grid, luck: Int, schedule: Schedule = no_rounds) -> Game {
@@ -139,8 +148,12 @@ pub fn Game.join(edit self, name: Name, key: Str) -> PlayerId {
   }
 
   if @roster.has_name(name) { fail Refusal.name_taken }
-  if @roster.is_full() and @roster.make_room(@survey.territories, @tick) is some(leaver) {
-    @keyring.remove(leaver)
+  if @roster.is_full() {
+    replaced = @roster.make_room(@tick, id => {
+      @survey.territories.has(id) or falling.has_opening_waiting(@drops, id)
+    })
+
+    if replaced is some(leaver) { @keyring.remove(leaver) }
   }
 
   if @roster.is_full() { fail Refusal.roster_full }
@@ -170,15 +183,23 @@ pub fn Game.player(self, id: PlayerId) -> read Player {
 pub fn Game.seeds_left(self, id: PlayerId) -> Int { @player(id).pouch.seeds(@flask.tick) }
 
 // Seeds wait for the next tick and land together, so being quicker within a tick gains nothing.
+// In a break, this sets the player's opening seed.
 pub fn Game.drop(edit self, seed: Grain) -> DropId {
-  // It's accepted just if it's over the flask, and the player has a seed and none falling.
+  // It's accepted just if it's over the flask, and it's a break or the player has a seed and none
+  // falling.
   claim succeeds
     == (@flask.grid.has(seed.origin)
       and (old @roster).get(seed.owner) is some(player)
-      and player.pouch.seeds(@flask.tick) > 0
-      and every other: DropId { falling_seed(old @drops, other)?.owner != seed.owner })
+      and (@is_in_break()
+        or (player.pouch.seeds(@flask.tick) > 0
+          and every other: DropId { falling_seed(old @drops, other)?.owner != seed.owner })))
+  claim if succeeds { falling_seed(@drops, result) == seed }
   claim if succeeds {
-    not (old @drops).has(result) and falling_seed(@drops, result) == seed
+    if @is_in_break() {
+      result == :opening(seed.owner)
+    } else {
+      result is :numbered(_) and not (old @drops).has(result)
+    }
   }
 
   claim every other: DropId {
@@ -186,17 +207,24 @@ pub fn Game.drop(edit self, seed: Grain) -> DropId {
   }
 
   @check_inside(seed.origin)
-  if @seeds_left(seed.owner) <= 0 { fail Refusal.no_seeds }
+  if @roster.get(seed.owner) is none { fail Refusal.not_joined }
+  id: DropId = if @is_in_break() {
+    :opening(seed.owner)
+  } else {
+    if @seeds_left(seed.owner) <= 0 { fail Refusal.no_seeds }
 
-  // Seeds are paid for as they take, so two that were falling could spend the same one.
-  if has_seed_falling(@drops, seed.owner) { fail Refusal.already_falling }
+    // Seeds are paid for as they take, so two that were falling could spend the same one.
+    if has_seed_falling(@drops, seed.owner) { fail Refusal.already_falling }
+    @next_drop_number += 1
+    :numbered(@next_drop_number - 1)
+  }
 
   @roster.note_play(seed.owner, @tick)
-  id = @next_drop_id
-  @next_drop_id += 1
   @drops.put(id, Drop { seed })
   id
 }
+
+pub fn Game.opening(self, owner: PlayerId) -> Drop? { @drops.get(:opening(owner)) }
 
 pub fn Game.landing(self, id: DropId) -> Landing? { @drops.at(id).landing }
 
@@ -285,6 +313,7 @@ pub fn Game.advance(edit self) {
   if @schedule.stage_at(@tick) is :over(round, _) {
     @roster.award_wins()
     @results.record(round, @roster)
+    falling.forget_openings(edit @drops)
   }
 }
 

@@ -142,3 +142,26 @@ test "a break keeps everything as it ended, and the next round keeps none of it"
   expect game.player(ann).score == 0 and game.seeds_left(ann) == 3
   expect game.resume("ann", "key") == ann
 }
+
+test "nobody is replaced while their opening seed waits, even if they lapse in the break" {
+  set_time_limit(120s)
+  var game = Game(small, 1, Schedule { round_ticks: 1, break_ticks: 10_000 })
+  ids = List.filled_by(10_000, i => game.join("p{i}", "key"))
+  game.advance()
+  corner = Spot { x: 0, y: 0 }
+  _ = game.drop(Grain { owner: ids[1], origin: corner, angle: 0 })
+
+  while game.tick < 9000 { game.advance() }
+  _ = game.drop(Grain { owner: ids[0], origin: corner, angle: 0 })
+  _ = game.join("in_break", "key")
+  expect game.drop(Grain { owner: ids[2], origin: corner, angle: 0 }) fails :not_joined
+
+  while game.is_in_break() { game.advance() }
+  _ = game.join("at_opening", "key")
+  expect ids.filter(id => game.roster.get(id) is none) == ids[2..4]
+
+  // The seeds hit each other, so neither player has ground. Only the first has dropped lately.
+  game.advance()
+  _ = game.join("after_landing", "key")
+  expect ids.filter(id => game.roster.get(id) is none) == ids[1..4]
+}

@@ -215,7 +215,7 @@ test "each watcher gets a reply every fourth tick, whatever its neighbors ask" (
   watchers: Watchers,
   chatter: Chatter,
 ) {
-  query = each("status", "scores", "grains", "pools", "probe 1 1", "map heat")
+  query = each("status", "scores", "results", "wins", "grains", "pools", "probe 1 1", "map heat")
   with_server_ticking(4ms, () => {
     names = List.filled_by(watchers, i => "watcher-{i}")
     began = checkpoint().at
@@ -275,9 +275,10 @@ fn overheard() -> (Text, List<Text>) {
 
     changes = ["join ann", "drop 4 4 0", "drop 20 4 0", "drop 99 4 0"]
     maps = ["map", "map grains", "map heat 4 4", "probe 4 4", "probe 99 4"]
-    others = ["grains", "pools", "scores", "status", "help", "resume ann", "watch scores", "quit"]
+    lists = ["grains", "pools", "scores", "results", "wins"]
+    others = ["status", "help", "resume ann", "watch scores", "quit"]
     for outsider in ["bob", "visitor"] {
-      for line in changes[..] + maps + others { replies.push(ask(outsider, line)) }
+      for line in changes[..] + maps + lists + others { replies.push(ask(outsider, line)) }
     }
   })
 
@@ -320,5 +321,139 @@ test "a watch keeps its pace through a break, and into the next round" {
       "ok owners at tick 12",
       "ok owners at tick 16; round 2 is over",
     ]
+  })
+}
+
+const game_of_cases = "--width 64 --height 64 --luck 3 --tick 10s --break 5"
+
+fn wait_for_tick(tick: Int) {
+  for _ in 0..40 {
+    if ask("visitor", "status").ends_with("ok tick {tick}") { return }
+    wait(5s)
+  }
+
+  panic("that tick never came")
+}
+
+// At tick 0, ann and bob join and drop a seed each.
+fn begin_cases() {
+  for name in ["ann", "bob"] { _ = join(name) }
+  _ = write_bytes("ann", "drop 10 10 0\n", 1ms)
+  _ = write_bytes("bob", "drop 50 10 0\n", 1ms)
+  wait_for_tick(1)
+  for name in ["ann", "bob"] { expect ask(name, "").starts_with("ok your seed took") }
+}
+
+const scores_at_10 = """
+    1. ann has 42 points and holds 9 squares
+    2. bob has 42 points and holds 9 squares
+  ok 2 players at tick 10
+  """
+
+test "three rounds, with a tie, opening seeds and a round that nobody wins" {
+  with_options("{game_of_cases} --round 10", () => {
+    begin_cases()
+    wait_for_tick(9)
+    expect ask("ann", "results") == "ok 0 rounds"
+    expect ask("ann", "wins") == "ok 0 winners"
+    expect ask("ann", "status").lines()[2] == "  round 1 ends at tick 10"
+
+    wait_for_tick(10)
+    expect ask("ann", "scores") == "{scores_at_10}; round 1 is over"
+    expect ask("ann", "results") == "  round 1: ann, bob won with 42 points\nok 1 round"
+    expect ask("ann", "wins") == "  1. ann has 1 win\n  2. bob has 1 win\nok 2 winners"
+    expect ask("ann", "status").contains("the burner is at 16,44 ")
+
+    wait_for_tick(11)
+    expect ask("ann", "drop 30 10 45") == "ok your opening seed is set for 30,10 at angle 45"
+    expect ask("ann", "drop 10 10 0") == "ok your opening seed is set for 10,10 at angle 0"
+    expect ask("ann", "drop 64 10 0") == "no that square is outside the flask"
+    expect ask("ann", "status")
+      .ends_with("\n  your opening seed is set for 10,10 at angle 0\nok tick 11")
+    expect ask("bob", "drop 10 10 30") == "ok your opening seed is set for 10,10 at angle 30"
+    resume_cy = join("cy")
+    _ = ask("cy", "drop 50 10 0")
+    close("cy")
+    expect ask("visitor", "drop 1 1 0") == "no join first"
+
+    wait_for_tick(14)
+    expect ask("ann", "scores").lines()[..2] == scores_at_10.lines()[..2]
+    expect ask("ann", "probe 10 10")
+      == "ok 10,10 is at 50.4 degrees: ann's grain from 10,10 at angle 0"
+
+    wait_for_tick(15)
+    expect ask("ann", "probe 10 10") == "ok 10,10 is at 20.0 degrees: open liquid"
+    _ = ask("cy", resume_cy)
+    for name in ["ann", "bob", "cy"] {
+      status = ask(name, "status")
+      expect status.contains("{name} has 0 points and holds 0 squares\n  you have 3 seeds\n")
+      expect status.contains("the burner is at 16,44 ")
+      expect status.lines()[2] == "  round 2 ends at tick 25"
+    }
+
+    close("cy")
+    expect ask("bob", "drop 30 10 0") == "no you already have a seed falling"
+
+    wait_for_tick(16)
+    for name in ["ann", "bob"] {
+      expect ask(name, "status")
+        .ends_with("you have 3 seeds\n  your opening seed hit another at 10,10\nok tick 16")
+    }
+
+    _ = ask("cy", resume_cy)
+    expect ask("cy", "status").ends_with("""
+        cy has 1 point and holds 1 square
+        you have 2 seeds
+        your opening seed took at 50,10
+      ok tick 16
+      """)
+
+    wait_for_tick(24)
+    expect ask("cy", "status").contains("your opening seed took at 50,10")
+    wait_for_tick(25)
+    for name in ["ann", "bob", "cy"] { expect not ask(name, "status").contains("opening") }
+
+    wait_for_tick(40)
+    expect ask("visitor", "results") == """
+        round 3: nobody won
+        round 2: cy won with 42 points
+        round 1: ann, bob won with 42 points
+      ok 3 rounds
+      """
+    expect ask("visitor", "wins")
+      == "  1. ann has 1 win\n  2. bob has 1 win\n  3. cy has 1 win\nok 3 winners"
+  })
+}
+
+test "without rounds, the game goes on" {
+  with_options("{game_of_cases} --round 0", () => {
+    begin_cases()
+    wait_for_tick(10)
+    expect ask("ann", "scores") == scores_at_10
+    expect not ask("ann", "status").contains("round")
+    expect ask("ann", "probe 13 10").ends_with("open liquid")
+
+    wait_for_tick(20)
+    expect ask("ann", "probe 13 10").ends_with("ann's grain from 10,10 at angle 0")
+    expect ask("ann", "results") == "ok 0 rounds"
+  })
+}
+
+test "a player who sets opening seeds on several connections at once has just one" {
+  with_options("{game_of_cases} --round 3", () => {
+    resume = join("ann")
+    for i in 0..3 { _ = ask("client-{i}", resume) }
+    _ = write_bytes("ann", "drop 0 0 0\ndrop 9 0 0\ndrop 18 0 0\n", 1ms)
+    wait_for_tick(3)
+    expect ask("client-0", "status").contains("you have 0 seeds")
+
+    replies = simulate(only: [], () => tasks.map_index(3, i => ask("client-{i}", "drop {i} 8 0")))
+    for i, reply in replies {
+      expect reply == "ok your opening seed is set for {i},8 at angle 0"
+    }
+
+    wait_for_tick(9)
+    expect ask("visitor", "grains").ends_with("ok 1 grain")
+    expect ask("client-0", "status").contains("you have 2 seeds\n  your opening seed took")
   })
 }

@@ -1,6 +1,7 @@
 // Puts the game into words.
 import ./chart { Focus, Layer, grain_marks }
 import ./command { Query }
+import ./falling { Drop }
 import ./flask { Landing }
 import ./flood { Body }
 import ./game { Game, Refusal }
@@ -38,6 +39,16 @@ pub fn landing(seed: Grain, outcome: Landing, seeds_left: Int) -> Text {
     :on_solid => no("{at} is already solid; you keep the seed")
     :too_warm => no("{at} is too warm; you keep the seed")
     :collided => no("another seed hit {at} in the same tick; you keep yours")
+  }
+}
+
+pub fn describe_opening(opening: Drop) -> Text {
+  at = opening.seed.origin
+  match opening.landing {
+    none => "your opening seed is set for {at} at angle {opening.seed.angle}"
+    some(:took) => "your opening seed took at {at}"
+    some(:collided) => "your opening seed hit another at {at}"
+    some(:on_solid | :too_warm) => panic("a new flask is all cool liquid")
   }
 }
 
@@ -165,6 +176,7 @@ fn status(game: Game, viewer: PlayerId?) -> Text {
   if viewer is some(id) and game.roster.get(id) is not none {
     lines.push(standing(game, id))
     lines.push("you have {game.seeds_left(id).with_noun("seed", "seeds")}")
+    if game.opening(id) is some(opening) { lines.push(describe_opening(opening)) }
   }
 
   ok("tick {game.tick}", lines)

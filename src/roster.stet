@@ -78,11 +78,14 @@ pub fn Roster.add(edit self, name: Name, tick: Size) -> PlayerId {
   id
 }
 
-// Of the lapsed players who hold no ground, forgets the one with the fewest wins, and then the
+// Of the lapsed players who aren't spared, forgets the one with the fewest wins, and then the
 // lowest score. Returns who that was.
-pub fn Roster.make_room(edit self, territories: Map<PlayerId, Int>, tick: Size) -> PlayerId? {
+pub fn Roster.make_room(edit self, tick: Size, is_spared: pure fn(PlayerId) -> Bool) -> PlayerId? {
   claim if result is some(id) { @get(id) is none }
-  claim every id, _ in territories { identical(@get(id), (old self).get(id)) }
+  claim every id: PlayerId {
+    if is_spared(id) { identical(@get(id), (old self).get(id)) }
+  }
+
   claim every id: PlayerId {
     identical(@get(id), (old self).get(id))
       or (@get(id) is none and (old self).get(id) is some(player) and player.has_lapsed(tick))
@@ -90,8 +93,8 @@ pub fn Roster.make_room(edit self, territories: Map<PlayerId, Int>, tick: Size) 
 
   lapsed = @players.keys_where((_, player) => player.has_lapsed(tick))
   prove every id in lapsed { @players.get(id) is some(player) and player.has_lapsed(tick) }
-  landless = lapsed.filter(id => not territories.has(id))
-  leaver = landless.min_by(id => (@players.at(id).wins, @players.at(id).score, id)) else return none
+  exposed = lapsed.filter(id => not is_spared(id))
+  leaver = exposed.min_by(id => (@players.at(id).wins, @players.at(id).score, id)) else return none
   @ids.remove(@players.at(leaver).name)
   @players.remove(leaver)
   leaver

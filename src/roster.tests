@@ -7,12 +7,11 @@ test "the lowest scorer who has lapsed and holds no ground is the first to be fo
   roster.add_scores(Map.of_pairs([(high, 9), (low, 5), (landed, 1)]))
   roster.note_play(active, 1)
 
-  territories = Map.of_pairs([(landed, 1)])
-  expect roster.make_room(territories, 7199) is none
-  expect roster.make_room(territories, 7200) == low
-  expect roster.make_room(territories, 7200) == high
-  expect roster.make_room(territories, 7200) is none
-  expect roster.make_room(territories, 7201) == active
+  expect roster.make_room(7199, id => id == landed) is none
+  expect roster.make_room(7200, id => id == landed) == low
+  expect roster.make_room(7200, id => id == landed) == high
+  expect roster.make_room(7200, id => id == landed) is none
+  expect roster.make_room(7201, id => id == landed) == active
 }
 
 test "each top scorer gains one win, unless the top score is 0" {
@@ -35,8 +34,8 @@ test "fewest wins is forgotten first, and a name's next owner has none" {
   roster.start_round()
   roster.add_scores(Map.of_pairs([(leader, 9)]))
 
-  expect roster.make_room(Map(), 7200) == leader
-  expect roster.make_room(Map(), 7200) == champion
+  expect roster.make_room(7200, _ => false) == leader
+  expect roster.make_room(7200, _ => false) == champion
   heir = roster.add("champion", 7200)
   expect roster.get(heir)?.wins == 0
 }

@@ -7,7 +7,7 @@ import server/listener
 import server/rate
 import ./clock { ticked }
 import ./command { BadCommand, Command, Query }
-import ./falling { DropId }
+import ./falling { Drop, DropId }
 import ./game { Game, Refusal, Shared }
 import ./grain { Grain, PlayerId }
 import ./report { no, ok }
@@ -127,7 +127,10 @@ fn forget_drop(id: DropId) {
 }
 
 fn drop(seed: Grain) -> Text {
-  pending = PendingDrop { id: shared_state.change(Shared, (game, _) => game.drop(seed)) }
+  id = shared_state.change(Shared, (game, _) => game.drop(seed))
+  if id is :opening(_) { return ok(report.describe_opening(Drop { seed })) }
+
+  pending = PendingDrop { id }
   :ok(landing) = ticked.wait_for_item(
     () => shared_state.read(Shared, game => game.landing(pending.id))
   ) else fail listener.EndReason.draining
