@@ -6,10 +6,14 @@ import ./grain { Grain, PlayerId }
 import ./roster { Roster }
 
 // A seed that was dropped. It has no landing until the next played tick.
-pub data Drop { seed: Grain, landing: Landing? = none }
+pub data Drop {
+  seed: Grain,
+  rounds_finished: Int,  // when it was dropped
+  landing: Landing? = none,
+}
 
 // A numbered drop is kept until its connection is done with it. A player's opening seed is dropped
-// in a break, and kept until the next one.
+// in a break, and kept until they set another or are replaced.
 pub type DropId = numbered(Int) | opening(PlayerId)
 pub type Drops = Table<DropId, Drop>
 
@@ -34,15 +38,6 @@ pub spec fn are_payable(drops: Drops, roster: Roster, flask: Flask) -> Bool {
 
 pub fn has_opening_waiting(drops: Drops, owner: PlayerId) -> Bool {
   drops.get(:opening(owner)) is some(drop) and drop.landing is none
-}
-
-pub fn forget_openings(edit drops: Drops) {
-  claim never panics
-  claim every id: DropId {
-    drops.get(id) == if id is :opening(_) { none } else { (old drops).get(id) }
-  }
-
-  drops.retain((id, _) => id is :numbered(_))
 }
 
 pub fn has_seed_falling(drops: Drops, owner: PlayerId) -> Bool {
@@ -92,6 +87,7 @@ spec fn have_landed(
     if done.has(id) and falling_seed(before, id) is some(seed) {
       after.get(id)?.landing is some(landing)
         and (landing is :took) == flask.should_take(seeds, seed)
+        and (landing is :took | :collided or not flask.is_fresh())
     } else {
       after.get(id) == before.get(id)
     }

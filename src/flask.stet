@@ -32,7 +32,16 @@ proof fn same_heat_adds_up(a: [Square], b: [Square]) {
 }
 
 pub fn Flask.new(grid: Grid, tick: Size = 0) -> Flask {
+  claim result.is_fresh()
+
   Flask { grid, squares: List.filled(grid.area(), Square {}), tick }
+}
+
+// It's all liquid at 20 degrees, with no growth under way.
+pub spec fn Flask.is_fresh(self) -> Bool {
+  every square in @squares {
+    square.temperature == 20_000 and square.phase == :liquid([0; 4])
+  }
 }
 
 pub fn Flask.at(self, spot: Spot) -> read Square { @squares[@grid.index(spot)] }

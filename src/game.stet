@@ -50,8 +50,19 @@ pub type Game {
     }
   }
   claim @is_in_break() or are_payable(@drops, @roster, @flask.value)
+  // An opening seed lands in a fresh flask, so only another seed can stop it from taking.
+  claim every owner: PlayerId {
+    if @drops.get(:opening(owner)) is some(drop) {
+      if drop.landing is some(landing) {
+        landing is :took | :collided
+      } else {
+        @is_in_break() or @flask.is_fresh()
+      }
+    }
+  }
   // Only a tick changes the flask, a score, a pouch, a count of wins or the results.
   claim every method except [advance, rest] { @stands_as(old self) }
+  claim every method { @schedule == old @schedule }
   claim every method { @keeps_keys(old self) and @forgets_only_lapsed(old self) }
 
 spec fn Game.forgets_only_lapsed(self, before: Game) -> Bool {
@@ -83,6 +94,19 @@ spec fn Game.stands_as(self, before: Game) -> Bool {
     }
 }
 
+// A tick of a break changes nothing, except that the last gives everyone a fresh start.
+spec fn Game.has_rested_from(self, before: Game) -> Bool {
+  identical(@burner, before.burner)
+    and identical(@drops, before.drops)
+    and if @is_in_break() {
+      identical(@flask, before.flask) and identical(@roster, before.roster)
+    } else {
+      @flask.grid == before.flask.grid
+        and @flask.is_fresh()
+        and @roster.is_reset_from(before.roster)
+    }
+}
+
 pub spec fn Game.differs_only_in_keys(self, other: Game) -> Bool {
   @schedule == other.schedule
     and @tick == other.tick
@@ -93,6 +117,24 @@ pub spec fn Game.differs_only_in_keys(self, other: Game) -> Bool {
     and identical(@results, other.results)
     and identical(@drops, other.drops)
     and @next_drop_number == other.next_drop_number
+}
+
+// The owner has an opening seed waiting in both games, whose square and angle may differ.
+pub spec fn Game.differs_only_in_opening(self, other: Game, owner: PlayerId) -> Bool {
+  @schedule == other.schedule
+    and @tick == other.tick
+    and identical(@roster, other.roster)
+    and identical(@flask, other.flask)
+    and identical(@survey, other.survey)
+    and identical(@burner, other.burner)
+    and identical(@results, other.results)
+    and identical(@keyring, other.keyring)
+    and @next_drop_number == other.next_drop_number
+    and falling_seed(@drops, :opening(owner)) is not none
+    and falling_seed(other.drops, :opening(owner)) is not none
+    and every id: DropId {
+      id == :opening(owner) or @drops.get(id) == other.drops.get(id)
+    }
 }
 
 pub fn Game.new(grid: Grid, luck: Int, schedule: Schedule = no_rounds) -> Game {
@@ -144,8 +186,12 @@ pub fn Game.join(edit self, name: Name, key: Str) -> PlayerId {
     @resume(name, key) == result
       and @roster.get(result) is some(player)
       and player.score == 0
+      and player.wins == 0
       and player.pouch.seeds(@flask.tick) == 3
   }
+
+  // Nobody is replaced while their seed is falling, or their opening seed waits.
+  claim every id: DropId { falling_seed(@drops, id) == falling_seed(old @drops, id) }
 
   if @roster.has_name(name) { fail Refusal.name_taken }
   if @roster.is_full() {
@@ -153,7 +199,10 @@ pub fn Game.join(edit self, name: Name, key: Str) -> PlayerId {
       @survey.territories.has(id) or falling.has_opening_waiting(@drops, id)
     })
 
-    if replaced is some(leaver) { @keyring.remove(leaver) }
+    if replaced is some(leaver) {
+      @keyring.remove(leaver)
+      @drops.remove(:opening(leaver))
+    }
   }
 
   if @roster.is_full() { fail Refusal.roster_full }
@@ -220,11 +269,15 @@ pub fn Game.drop(edit self, seed: Grain) -> DropId {
   }
 
   @roster.note_play(seed.owner, @tick)
-  @drops.put(id, Drop { seed })
+  @drops.put(id, Drop { seed, rounds_finished: @results.rounds_finished() })
   id
 }
 
-pub fn Game.opening(self, owner: PlayerId) -> Drop? { @drops.get(:opening(owner)) }
+// The opening seed that the player set in the latest break.
+pub fn Game.opening(self, owner: PlayerId) -> Drop? {
+  drop = try @drops.get(:opening(owner))
+  if drop.rounds_finished == @results.rounds_finished() { drop } else { none }
+}
 
 pub fn Game.landing(self, id: DropId) -> Landing? { @drops.at(id).landing }
 
@@ -287,6 +340,21 @@ pub fn Game.advance(edit self) {
     }
   }
 
+  // A round's top scorers each gain a win as it ends, and there's no other way to gain one.
+  claim every id: PlayerId {
+    if before.roster.get(id) is some(was) {
+      has_won = is_played and @is_in_break() and @roster.is_top_scorer(id)
+      @roster.get(id) is some(player) and player.wins == was.wins + if has_won { 1 } else { 0 }
+    }
+  }
+
+  claim if is_played and @stage() is :over(round, _) {
+    @results.adds_round(before.results, round, @roster)
+  } else {
+    identical(@results, before.results)
+  }
+
+  claim is_played or @has_rested_from(before)
   claim never panics except [counter.add, counter.tick_after]
   claim terminates
 
@@ -313,13 +381,13 @@ pub fn Game.advance(edit self) {
   if @schedule.stage_at(@tick) is :over(round, _) {
     @roster.award_wins()
     @results.record(round, @roster)
-    falling.forget_openings(edit @drops)
   }
 }
 
 // A tick of a break. The last one opens the next round.
 fn Game.rest(edit self) {
   proved require @is_in_break()
+  claim @has_rested_from(old self)
 
   @tick = counter.tick_after(@tick, 1)
   if @schedule.stage_at(@tick) is :over(_, _) { return }

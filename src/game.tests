@@ -165,3 +165,99 @@ test "nobody is replaced while their opening seed waits, even if they lapse in t
   _ = game.join("after_landing", "key")
   expect ids.filter(id => game.roster.get(id) is none) == ids[1..4]
 }
+
+type Few = Int where 1 <= it <= 6
+
+data Entrant { id: PlayerId, seeds: Int = 3, score: Int = 0, wins: Int = 0, seed: Grain? = none }
+
+// A plain model of rounds that are too short for a seed to grow back.
+data Contest {
+  ticks_left: Int,
+  is_break: Bool = false,
+  entrants: List<Entrant>,
+  winners: List<List<Text>> = [],
+}
+
+fn Contest.follow_tick(edit self, before: Flask, game: Game) {
+  if not @is_break { @play(before, game) }
+  @ticks_left -= 1
+  if @ticks_left > 0 { return }
+
+  @is_break = not @is_break
+  @ticks_left = if @is_break { game.schedule.break_ticks } else { game.schedule.round_ticks }
+  if @is_break { return @crown(game) }
+  for edit entrant in @entrants { entrant = Entrant { ..entrant, seeds: 3, score: 0 } }
+}
+
+fn Contest.play(edit self, before: Flask, game: Game) {
+  origins = @entrants.filter_map(entrant => entrant.seed?.origin)
+  for edit entrant in @entrants {
+    if entrant.seed.take() is some(seed)
+        and before.at(seed.origin).can_freeze()
+        and origins.count(origin => origin == seed.origin) == 1 {
+      entrant.seeds -= 1
+      expect game.burner.flame.covers(seed.origin) or game.flask.at(seed.origin).grain() == seed
+    }
+
+    entrant.score += game.survey.territory(entrant.id)
+  }
+}
+
+fn Contest.crown(edit self, game: Game) {
+  scores = @entrants.map(entrant => entrant.score)
+  var names = List<Text>()
+  for edit entrant in @entrants {
+    if entrant.score > 0 and scores.all(score => score <= entrant.score) {
+      entrant.wins += 1
+      names.push(game.player(entrant.id).name)
+    }
+  }
+
+  @winners.insert(0, names)
+}
+
+fn Contest.expect_same(self, game: Game) {
+  expect game.is_in_break() == @is_break
+  expect game.results.rounds_finished() == @winners.size
+  expect game.results.latest.map(entry => entry.winners.join(" "))
+    == @winners.first_items(20).map(names => names.join(" "))
+  for entrant in @entrants {
+    player = game.player(entrant.id)
+    expect player.score == entrant.score and player.wins == entrant.wins
+    expect game.seeds_left(entrant.id) == entrant.seeds
+  }
+}
+
+test "rounds agree with a plain model" (
+  steps: [Step],
+  round_ticks: Few,
+  break_ticks: Few,
+  luck: u8,
+) {
+  var game = Game(small, luck, Schedule { round_ticks, break_ticks })
+  entrants = List.filled_by(3, seat => Entrant { id: game.join("p{seat}", "key") })
+  var model = Contest { ticks_left: round_ticks, entrants }
+  for step in steps.first_items(30) {
+    match step {
+      :toss(seat, x, y, angle) => {
+        edit entrant = model.entrants[seat]
+        seed = Grain { owner: entrant.id, origin: Spot { x: 4 * x, y: 4 * y }, angle }
+        if not model.is_break and entrant.seeds == 0 {
+          expect game.drop(seed) fails :no_seeds
+        } else if not model.is_break and entrant.seed is not none {
+          expect game.drop(seed) fails :already_falling
+        } else {
+          _ = game.drop(seed)
+          entrant.seed = seed
+        }
+      }
+      :hang_up(_) => {}
+      :pass(ticks) => for _ in 0..ticks {
+        before = copy game.flask
+        game.advance()
+        model.follow_tick(before.value, game)
+        model.expect_same(game)
+      }
+    }
+  }
+}

@@ -457,3 +457,38 @@ test "a player who sets opening seeds on several connections at once has just on
     expect ask("client-0", "status").contains("you have 2 seeds\n  your opening seed took")
   })
 }
+
+// All that bob and a visitor are told at each of `ticks`, once these opening seeds have been set.
+fn told_after_openings(openings: [(Str, Str)], ticks: [Int]) -> List<Text> {
+  var replies = List<Text>()
+  with_options("{game_of_cases} --round 3", () => {
+    for name in ["ann", "bob"] { _ = join(name) }
+    wait_for_tick(3)
+    for (name, place) in openings {
+      reply = ask(name, "drop {place}")
+      if name == "bob" { replies.push(reply) }
+    }
+
+    maps = ["map", "map grains", "map heat", "probe 10 10"]
+    lists = ["grains", "pools", "scores", "results", "wins", "status"]
+    for tick in ticks {
+      wait_for_tick(tick)
+      for outsider in ["bob", "visitor"] {
+        for line in maps[..] + lists { replies.push(ask(outsider, line)) }
+      }
+    }
+  })
+
+  replies
+}
+
+test "others are told the same until an opening seed lands, wherever it's set" {
+  expect told_after_openings([("ann", "10 10 0"), ("bob", "10 10 5")], [3, 7, 8])
+    == told_after_openings([("ann", "40 20 45"), ("bob", "10 10 5")], [3, 7, 8])
+}
+
+test "who set their opening seed first makes no difference" {
+  ann = ("ann", "10 10 0")
+  bob = ("bob", each("10 10 5", "12 10 0"))
+  expect told_after_openings([ann, bob], [8, 9, 11]) == told_after_openings([bob, ann], [8, 9, 11])
+}

@@ -1,7 +1,6 @@
 // Puts the game into words.
 import ./chart { Focus, Layer, grain_marks }
 import ./command { Query }
-import ./falling { Drop }
 import ./flask { Landing }
 import ./flood { Body }
 import ./game { Game, Refusal }
@@ -42,10 +41,10 @@ pub fn landing(seed: Grain, outcome: Landing, seeds_left: Int) -> Text {
   }
 }
 
-pub fn describe_opening(opening: Drop) -> Text {
-  at = opening.seed.origin
-  match opening.landing {
-    none => "your opening seed is set for {at} at angle {opening.seed.angle}"
+pub fn describe_opening(seed: Grain, outcome: Landing?) -> Text {
+  at = seed.origin
+  match outcome {
+    none => "your opening seed is set for {at} at angle {seed.angle}"
     some(:took) => "your opening seed took at {at}"
     some(:collided) => "your opening seed hit another at {at}"
     some(:on_solid | :too_warm) => panic("a new flask is all cool liquid")
@@ -176,7 +175,9 @@ fn status(game: Game, viewer: PlayerId?) -> Text {
   if viewer is some(id) and game.roster.get(id) is not none {
     lines.push(standing(game, id))
     lines.push("you have {game.seeds_left(id).with_noun("seed", "seeds")}")
-    if game.opening(id) is some(opening) { lines.push(describe_opening(opening)) }
+    if game.opening(id) is some(opening) {
+      lines.push(describe_opening(opening.seed, opening.landing))
+    }
   }
 
   ok("tick {game.tick}", lines)

@@ -78,8 +78,31 @@ pub fn Roster.add(edit self, name: Name, tick: Size) -> PlayerId {
   id
 }
 
-// Of the lapsed players who aren't spared, forgets the one with the fewest wins, and then the
-// lowest score. Returns who that was.
+fn Roster.first_to_go(self, tick: Size, is_spared: pure fn(PlayerId) -> Bool) -> PlayerId? {
+  claim if result is some(id) {
+    @get(id) is some(leaver) and leaver.has_lapsed(tick) and not is_spared(id)
+  }
+
+  // Fewest wins goes first, then the lowest score, and then the earliest to join.
+  claim every other: PlayerId {
+    if @get(other) is some(player) and player.has_lapsed(tick) and not is_spared(other) {
+      result is some(id)
+        and @get(id) is some(leaver)
+        and (leaver.wins, leaver.score, id) <= (player.wins, player.score, other)
+    }
+  }
+
+  lapsed = @players.keys_where((_, player) => player.has_lapsed(tick))
+  prove every id in lapsed { @players.get(id) is some(player) and player.has_lapsed(tick) }
+  prove every id: PlayerId {
+    if @players.get(id) is some(player) and player.has_lapsed(tick) { lapsed.has(id) }
+  }
+
+  exposed = lapsed.filter(id => not is_spared(id))
+  exposed.min_by(id => (@players.at(id).wins, @players.at(id).score, id))
+}
+
+// Forgets one of the lapsed players who aren't spared, and returns who that was.
 pub fn Roster.make_room(edit self, tick: Size, is_spared: pure fn(PlayerId) -> Bool) -> PlayerId? {
   claim if result is some(id) { @get(id) is none }
   claim every id: PlayerId {
@@ -91,10 +114,7 @@ pub fn Roster.make_room(edit self, tick: Size, is_spared: pure fn(PlayerId) -> B
       or (@get(id) is none and (old self).get(id) is some(player) and player.has_lapsed(tick))
   }
 
-  lapsed = @players.keys_where((_, player) => player.has_lapsed(tick))
-  prove every id in lapsed { @players.get(id) is some(player) and player.has_lapsed(tick) }
-  exposed = lapsed.filter(id => not is_spared(id))
-  leaver = exposed.min_by(id => (@players.at(id).wins, @players.at(id).score, id)) else return none
+  leaver = try @first_to_go(tick, is_spared)
   @ids.remove(@players.at(leaver).name)
   @players.remove(leaver)
   leaver
@@ -158,13 +178,37 @@ pub spec fn Roster.is_top_scorer(self, id: PlayerId) -> Bool {
   }
 }
 
+fn Roster.everyone(self) -> Set<PlayerId> {
+  claim never panics
+  claim every id: PlayerId { result.has(id) == (@get(id) is not none) }
+
+  ids = @players.keys_where((_, _) => true)
+  prove every id in ids { @players.get(id) is not none }
+  prove every id: PlayerId {
+    if @players.get(id) is not none { ids.has(id) }
+  }
+
+  Set.of(ids)
+}
+
 pub fn Roster.top_score(self) -> Int {
   claim never panics
   claim every id: PlayerId {
     @is_top_scorer(id) == (result > 0 and @get(id)?.score == result)
   }
 
-  @players.keys().map(id => @players.at(id).score).max() else 0
+  var top = 0
+  ids = @everyone()
+  for id in ids {
+    invariant top == 0 or any other: PlayerId { @get(other)?.score == top }
+    invariant every other: PlayerId {
+      if @get(other) is some(player) { _rest.has(other) or player.score <= top }
+    }
+
+    top = max(top, @players.at(id).score)
+  }
+
+  top
 }
 
 pub fn Roster.top_scorers(self) -> Set<PlayerId> {
@@ -172,7 +216,7 @@ pub fn Roster.top_scorers(self) -> Set<PlayerId> {
   claim every id: PlayerId { result.has(id) == @is_top_scorer(id) }
 
   top = @top_score()
-  Set.of(@players.keys_where((_, player) => top > 0 and player.score == top))
+  Set.of(@everyone().keys().filter(id => top > 0 and @get(id)?.score == top))
 }
 
 pub fn Roster.award_wins(edit self) {
@@ -187,19 +231,46 @@ pub fn Roster.award_wins(edit self) {
     }
   }
 
-  for id in @top_scorers() {
+  winners = @top_scorers()
+  for id in winners {
+    invariant every other: PlayerId {
+      if (old self).get(other) is some(before) {
+        @players.get(other) is some(after)
+          and after.wins
+            == before.wins + (if winners.has(other) and not _rest.has(other) { 1 } else { 0 })
+          and after == Player { ..before, wins: after.wins }
+      } else {
+        @players.get(other) is none
+      }
+    }
+
     edit player = @players.at_to_edit(id)
     player.wins = counter.add(player.wins, 1)
   }
 }
 
+// Everyone is as they were `before`, but with no points and a full pouch.
+pub spec fn Roster.is_reset_from(self, before: Roster) -> Bool {
+  every id: PlayerId { @get(id) == before.get(id).map(was => was.reset()) }
+}
+
+spec fn Player.reset(self) -> Player {
+  claim every tick: Size { result.pouch.seeds(tick) == 3 }
+
+  Player { ..self, score: 0, pouch: Pouch() }
+}
+
 pub fn Roster.start_round(edit self) {
   claim never panics
-  claim every id: PlayerId {
-    @get(id) == (old self).get(id).map(was => Player { ..was, score: 0, pouch: Pouch() })
-  }
+  claim @is_reset_from(old self)
 
-  for id in @players.keys() {
+  ids = @everyone()
+  for id in ids {
+    invariant every other: PlayerId {
+      was = (old self).get(other)
+      @players.get(other) == if _rest.has(other) { was } else { was.map(player => player.reset()) }
+    }
+
     edit player = @players.at_to_edit(id)
     player.score = 0
     player.pouch = Pouch()

@@ -13,6 +13,16 @@ pub type Stage = endless | playing(round: Int, ends_at: Int) | over(round: Int, 
 // What players see once `tick` is done. So a round is already over at its last tick.
 pub fn Schedule.stage_at(self, tick: Size) -> Stage {
   claim (result is :endless) == (@round_ticks == 0)
+  claim if result is :playing(round, ends_at) {
+    ends_at == round * @round_ticks + (round - 1) * @break_ticks
+      and ends_at - @round_ticks <= tick < ends_at
+  }
+
+  claim if result is :over(round, next_opens_at) {
+    next_opens_at == round * (@round_ticks + @break_ticks)
+      and next_opens_at - @break_ticks <= tick < next_opens_at
+  }
+
   claim never panics
 
   if @round_ticks == 0 { return :endless }

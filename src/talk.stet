@@ -7,7 +7,7 @@ import server/listener
 import server/rate
 import ./clock { ticked }
 import ./command { BadCommand, Command, Query }
-import ./falling { Drop, DropId }
+import ./falling { DropId }
 import ./game { Game, Refusal, Shared }
 import ./grain { Grain, PlayerId }
 import ./report { no, ok }
@@ -128,7 +128,7 @@ fn forget_drop(id: DropId) {
 
 fn drop(seed: Grain) -> Text {
   id = shared_state.change(Shared, (game, _) => game.drop(seed))
-  if id is :opening(_) { return ok(report.describe_opening(Drop { seed })) }
+  if id is :opening(_) { return ok(report.describe_opening(seed, none)) }
 
   pending = PendingDrop { id }
   :ok(landing) = ticked.wait_for_item(
