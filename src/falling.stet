@@ -54,7 +54,6 @@ pub fn has_seed_falling(drops: Drops, owner: PlayerId) -> Bool {
     }
   }
 
-  prove if ids.first() is some(id) { falling_seed(drops, id)?.owner == owner }
   not ids.is_empty()
 }
 

@@ -97,11 +97,13 @@ spec fn Game.stands_as(self, before: Game) -> Bool {
 // A tick of a break changes nothing, except that the last gives everyone a fresh start.
 spec fn Game.has_rested_from(self, before: Game) -> Bool {
   identical(@burner, before.burner)
+    and identical(@keyring, before.keyring)
     and identical(@drops, before.drops)
+    and @next_drop_number == before.next_drop_number
     and if @is_in_break() {
       identical(@flask, before.flask) and identical(@roster, before.roster)
     } else {
-      @flask.grid == before.flask.grid
+      identical(@flask.value, Flask(before.flask.grid, @tick))
         and @flask.is_fresh()
         and @roster.is_reset_from(before.roster)
     }

@@ -56,12 +56,10 @@ pub fn ticks_ignore_keys(edit a: Game, edit b: Game) -> ProofOnly<Bool> fails no
   proved require a.differs_only_in_keys(b)
   claim result
 
-  spec was_in_break = a.is_in_break()
-  prove b.is_in_break() == was_in_break
+  prove a.is_in_break() == b.is_in_break()
   a.advance()
   b.advance()
   prove a.stage() == b.stage()
-  prove a.differs_only_in_keys(b) by { cases was_in_break }
   proof_only(a.differs_only_in_keys(b))
 }
 
@@ -145,7 +143,7 @@ pub fn breaks_ignore_opening(edit a: Game, edit b: Game, owner: PlayerId) -> Pro
   a.advance()
   b.advance()
   prove a.stage() == b.stage()
-  prove a.differs_only_in_opening(b, owner) by { cases a.is_in_break() }
+  prove identical(a.flask, b.flask) and identical(a.roster, b.roster) by { cases a.is_in_break() }
   proof_only(a.differs_only_in_opening(b, owner))
 }
 
