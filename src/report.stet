@@ -141,8 +141,8 @@ fn results(game: Game) -> Text {
 fn describe_result(entry: RoundResult) -> Text {
   if entry.winners.is_empty() { return "nobody won" }
 
-  var names = entry.winners.first_items(max_listed).join(", ")
-  if entry.winners.size > max_listed { names.add(" and {entry.winners.size - max_listed} more") }
+  var names = entry.winners.join(", ")
+  if entry.more_winners > 0 { names.add(" and {entry.more_winners} more") }
   "{names} won with {entry.top_score.with_noun("point", "points")}"
 }
 

@@ -3,9 +3,10 @@ import ./grain { PlayerId }
 import ./roster { Name, Roster }
 
 const max_kept = 20
+const max_named = 20
 
 // It has names and not ids, since a winner may be replaced on the roster.
-pub data RoundResult { round: Int, winners: List<Name>, top_score: Int }
+pub data RoundResult { round: Int, winners: List<Name>, more_winners: Size, top_score: Int }
 
 pub type Results {
   pub readonly latest: List<Frozen<RoundResult>> = [],  // the newest first
@@ -15,14 +16,20 @@ pub fn Results.new() -> Results { Results {} }
 
 pub fn Results.rounds_finished(self) -> Int { @latest.first()?.round else 0 }
 
-// It names all of the roster's top scorers and nobody else, and gives their score.
+fn winning_names(roster: Roster) -> List<Name> {
+  claim never panics
+  claim every name in result { roster.id_of(name) is some(id) and roster.is_top_scorer(id) }
+  claim every id: PlayerId {
+    if roster.is_top_scorer(id) and roster.get(id) is some(player) { result.has(player.name) }
+  }
+
+  roster.top_scorers().filter_map(id => roster.get(id)?.name).sorted()
+}
+
 spec fn RoundResult.is_true_of(self, roster: Roster) -> Bool {
-  (every name in @winners { roster.id_of(name) is some(id) and roster.is_top_scorer(id) })
-    and every id: PlayerId {
-      if roster.is_top_scorer(id) and roster.get(id) is some(player) {
-        @winners.has(player.name) and @top_score == player.score
-      }
-    }
+  @winners == winning_names(roster).first_items(20)
+    and @winners.size + @more_winners == winning_names(roster).size
+    and @top_score == roster.top_score()
 }
 
 // The round's result comes first, and then the 19 before it, as they were.
@@ -37,7 +44,14 @@ pub fn Results.record(edit self, round: Int, roster: Roster) {
   claim never panics
   claim @adds_round(old self, round, roster)
 
-  winners = roster.top_scorers().filter_map(id => roster.get(id)?.name).sorted()
-  @latest.insert(0, Frozen.of(RoundResult { round, winners, top_score: roster.top_score() }))
+  names = winning_names(roster)
+  newest = RoundResult {
+    round,
+    winners: names.first_items(max_named),
+    more_winners: max(names.size - max_named, 0),
+    top_score: roster.top_score(),
+  }
+
+  @latest.insert(0, Frozen.of(newest))
   @latest.truncate(max_kept)
 }
