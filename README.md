@@ -1,11 +1,11 @@
 # Seeds in the Flask
 
-A territory contest between growing crystals, served over TCP to any line-by-line client. You drop seeds into a cold liquid and choose their angles. They grow, stall in their own heat and trap pools, while a wandering burner melts old ground free.
+A territory contest between growing crystals, served over TCP to any line-by-line client. You drop seeds into a cold liquid and choose their angles. They grow, stall in their own heat and trap pools, while a wandering burner melts old ground free. Whoever has the most points when a round ends wins it.
 
     stet build
     tmp/main --listen 127.0.0.1:7000
 
-`--help` lists the other options: the flask's size (360 by 240, and at most 1000 by 1000), the time between ticks (500ms) and a number that fixes the burner's luck. The game is kept in memory, and lasts until the server stops.
+`--help` lists the other options: the flask's size (360 by 240, and at most 1000 by 1000), the time between ticks (500ms), the ticks in a round (2400) and in a break (60), and a number that fixes the burner's luck. The game is kept in memory, and lasts until the server stops.
 
 ## Playing
 Connect with `nc 127.0.0.1 7000`, and try:
@@ -41,12 +41,13 @@ After half a minute, you'll see something like this:
 |-|-|
 | `join NAME` | Takes a new name, and gives you its key |
 | `resume NAME KEY` | Comes back to that name. Your crystals grow and score while you're away |
-| `drop X Y ANGLE` | Drops a seed, and says at the next tick whether it took. `0 0` is the top left, and angles are degrees counterclockwise from east |
+| `drop X Y ANGLE` | Drops a seed, and says at the next tick whether it took, or in a break sets your opening seed. `0 0` is the top left, and angles are degrees counterclockwise from east |
 | `map [LAYER] [X Y [SCALE]]` | Draws `owners`, `grains` or `heat`: the whole flask, or around a square with SCALE squares to a row |
 | `probe X Y` | Gives a square's temperature, and its grain or pool |
 | `grains`, `pools`, `scores` | List the largest grains, the largest trapped pools and the leaders |
-| `status` | Shows where the burner is heading, and your seeds and score |
-| `watch …` | Repeats any command from the four rows above every fourth tick, until you send another line |
+| `results`, `wins` | List the last 20 rounds with their winners, and the players with the most wins |
+| `status` | Shows where the burner is heading, when the round ends or the next opens, and your score, seeds and opening seed |
+| `watch …` | Repeats any command from the five rows above every fourth tick, until you send another line |
 | `help`, `quit` | |
 
 A reply is any number of indented lines, and then one line that begins with `ok` or `no`.
@@ -57,10 +58,18 @@ A reply is any number of indented lines, and then one line that begins with `ok`
 - **Follow the burner.** It mostly heads for old ground. Its wake is too warm at first, and then it's the best place for a latecomer's seed.
 - **Spend well.** You hold up to three seeds, and one grows back every 40 ticks. A seed that doesn't take is free.
 
+## Rounds
+`--round N` sets a round's ticks, and `--break N` those between rounds. The count of ticks never restarts. With 10 and 5, ticks 1 to 10 are played, you see the break at 10 to 14 and a fresh flask at 15, and 16 to 25 are played. `--round 0` plays one endless game.
+
+- **Winning.** After a round's last tick, everyone with the top score gains a win, unless that score is 0.
+- **The break.** The flask, the burner and the scores stay as they ended. You can still look and join.
+- **Opening seeds.** In a break, `drop` sets your opening seed, even if you have no seeds left, and another replaces it. Nobody else sees it. It lands in the next round's first tick, whether or not you're connected, and collides or is paid for as any seed is. From the break's end, it's your one falling seed.
+- **The next round** has a new flask, and everyone has 0 points and three seeds. The burner carries on from where it stood, and so do names, keys, wins and watches.
+
 ## What's proved
 These hold for every game, of any size.
 
-**The flask**
+**Each flask**
 - A square turns solid only if it was liquid below 50 degrees, and either a seed landed on it or that same grain adjoined it.
 - A seed that lands alone in cool liquid gets its square. Any other liquid goes to the adjoining growth that gets across first, and until one does, each moves on at its pace, slowed by the square's warmth. The flame may melt a square in the tick that it froze. How a pace follows from a grain's angle, and so a crystal's shape, is only tested.
 - The order in which one tick's seeds were dropped makes no difference to the flask. Who owns a grain makes none to its pace, or to a tie.
@@ -69,12 +78,21 @@ These hold for every game, of any size.
 - Freezing or melting a square leaves its heat unchanged, counting what liquid has yet to release. The flask's heat is always what it began with, plus what the burner gave, less what the bath took.
 
 **The game**
-- A tick moves the flask on once, with all the seeds that were falling. No command changes the flask, a score or a pouch, except that a join to a full game may replace a lapsed player who has no ground and no seed falling. When a player lapses, and which one goes, is only tested.
-- Each tick, a score rises by exactly the player's solid, plus the liquid that they alone have cut off from the glass and the flame. No square counts for two players. The flame that decides this is the one that melted in that tick, and the game keeps it there until the next.
+- A played tick moves the flask on once, with all the seeds that were falling. No command changes the flask, a score, a pouch or a count of wins, except that a join to a full game may replace a lapsed player who has no ground, no seed falling and no opening seed waiting. The roster's choice among them goes by fewest wins, and then lowest score. When a player lapses, and that a join follows that choice, is only tested.
+- Each played tick, a score rises by exactly the player's solid, plus the liquid that they alone have cut off from the glass and the flame. No square counts for two players. The flame that decides this is the one that melted in that tick, and the game keeps it there until the next.
 - A player pays one seed if theirs takes, and otherwise nothing. One grows back every 40 ticks, up to three.
-- A player's drop is accepted just if it's over the flask, and they have a seed and none falling. The game accepts a free name if there's room, and a `resume` just if it has that name's key.
+- A player's drop is accepted just if it's over the flask, and either it's a break, or they have a seed and none falling. The game accepts a free name if there's room, and a `resume` just if it has that name's key.
 - A connection drops seeds only for a player that it has joined or resumed as. That it's the latest of those is only tested.
-- A tick's work always ends, and no check in it can fail, unless the count of ticks, a score or a total of heat overflows, which takes billions of ticks. That would stop the server, as would running out of memory.
+- A tick's work always ends, and no check in it can fail, unless the count of ticks, a score, a count of wins or a total of heat overflows, which takes billions of ticks. That would stop the server, as would running out of memory.
+
+**Rounds**
+- Rounds and breaks begin and end at the ticks that their lengths give. Reading those from the options is only tested.
+- As a round ends, each player with the top score gains one win, unless it's 0. There's no other way to gain one, and a newcomer has none.
+- A round's result has the top score and names only its winners, all of them up to 20. It never changes, and is dropped after 20 more rounds. That the names are in order, each once, is only tested.
+- A break's ticks leave the flask, the burner, the scores and the opening seeds alone, except that the last brings a flask of liquid at 20 degrees with no growth under way, and gives everyone 0 points and three seeds.
+- A drop in a break replaces just that player's opening seed. It lands in the next played tick, and either takes or hits another. That it survives a disconnection is only tested.
+- If two games differ only in the square and angle of my waiting opening seed, everyone else's questions, joins, resumes and drops have the same answers in both, until the tick in which it lands. This stops where the proof about keys does.
+- Opening seeds land together, so their order makes no difference to the flask. That it makes none to any reply is only tested.
 
 **Keys**
 - If two games differ only in their keys, every question, join and drop has the same answer or refusal in both, and that stays so after any joins, drops and ticks. A wrong key is refused in the same way, however near it was.
@@ -83,6 +101,6 @@ These hold for every game, of any size.
 The rest is only tested: that the clock keeps time, what maps, probes and lists show, the limits on an address, and the protocol, including clients that act at once. Outside a tick, overflow and indexes are checked at run time, and a failed check ends just that connection.
 
 ## Where things are
-In src/, flask.stet is one tick of the physics, built from square, grain, growth, heat and burner. survey.stet finds grains and pools, with flood, and territory.stet has the rule that they're proved against. game.stet is the shared state, with roster, keyring, pouch and falling, and clock.stet moves it on. counter.stet has the sums that could overflow. talk.stet serves a connection, with command, report and chart, and secrecy.stet has the proof about keys.
+In src/, flask.stet is one tick of the physics, built from square, grain, growth, heat and burner. survey.stet finds grains and pools, with flood, and territory.stet has the rule that they're proved against. game.stet is the shared state, with roster, keyring, pouch, falling, schedule and results, and clock.stet moves it on. counter.stet has the sums that could overflow. talk.stet serves a connection, with command, report and chart, and secrecy.stet has the proofs about keys and opening seeds.
 
-test/run.stet plays the built server with the largest flask, test/unread.stet floods it while it has little memory, and test/paces.stet checks the range of every possible pace.
+test/run.stet plays the built server with the largest flask, test/rounds.stet takes it through a break, test/unread.stet floods it while it has little memory, and test/paces.stet checks the range of every possible pace.
