@@ -80,7 +80,7 @@ These hold for every game, of any size.
 **The game**
 - A played tick moves the flask on once, with all the seeds that were falling. No command changes the flask, a score, a pouch or a count of wins, except that a join to a full game may replace a lapsed player who has no ground, no seed falling and no opening seed waiting. The roster's choice among them goes by fewest wins, and then lowest score. When a player lapses, and that a join follows that choice, is only tested.
 - Each played tick, a score rises by exactly the player's solid, plus the liquid that they alone have cut off from the glass and the flame. No square counts for two players. The flame that decides this is the one that melted in that tick, and the game keeps it there until the next.
-- A player pays one seed if theirs takes, and otherwise nothing. One grows back every 40 ticks, up to three.
+- A player pays one seed if theirs takes, and otherwise nothing. One grows back every 40 played ticks, up to three.
 - A player's drop is accepted just if it's over the flask, and either it's a break, or they have a seed and none falling. The game accepts a free name if there's room, and a `resume` just if it has that name's key.
 - A connection drops seeds only for a player that it has joined or resumed as. That it's the latest of those is only tested.
 - A tick's work always ends, and no check in it can fail, unless the count of ticks, a score, a count of wins or a total of heat overflows, which takes billions of ticks. That would stop the server, as would running out of memory.
