@@ -1,10 +1,7 @@
 # Notes
 
 ## Open questions
-The ticket on rounds leaves these open, so they were decided without its owner.
-
-- **Do seeds grow back in a break?** Here they don't, since nothing grows then, so `status` shows the pouch as the round ended. Play is the same either way.
-- **Does ground in a finished flask keep a lapsed player's place?** Here it does until the break ends, since maps and probes still name its owner.
+- **Should `scout` show others an opening seed that hasn't landed?** The ticket on scouting asks for the latest `drop` that was answered with `ok`, and an opening seed gets its `ok` at once. That would break rule 12, which the ticket doesn't name, so the rule is kept. Until the seed lands, others get the line that they got before it was set, which may be `ann has dropped no seed`. Its own player sees it at once.
 
 ## Rules that must always hold
 1. A crystal grows only into liquid that adjoins it and is cool enough.
@@ -21,6 +18,8 @@ The ticket on rounds leaves these open, so they were decided without its owner.
 12. Until it lands, nothing that others are told depends on my opening seed's square or angle, and who set theirs first makes no difference.
 13. In a break, nothing grows, cools, melts, moves or scores.
 14. Nobody is replaced while their seed is falling, or their opening seed waits.
+15. Scouting changes nothing in the game.
+16. The points, squares, seeds and wins that a scout sees are those that my own `status` and `wins` give at that tick.
 
 ## Other rules that a player would notice
 - Nothing is saved, so a restart loses the names, wins and results too.
@@ -29,6 +28,9 @@ The ticket on rounds leaves these open, so they were decided without its owner.
 - Seeds that land on one square in one tick all bounce off, and cost nothing. A seed that's dropped just as a round opens lands with the opening seeds, and can hit one.
 - A seed that takes at the flame's edge may melt in that same tick. Its player is told that it took, and pays for it.
 - With `--round 1`, a break begins as the opening seeds land, so `status` never says how they landed.
+- No seed grows back in a break, so `status` and `scout` show the pouch as the round ended.
+- An opening seed that hits another still becomes the last drop that `scout` shows, since it was answered with `ok`. One that was replaced is never shown to others.
+- `watch scout NAME` follows the name, so if its player is replaced, it goes on to whoever takes the name. With a bad name it gets the usage of `watch`, as any bad watch does.
 - When growth arrives at exactly the same instant, the side that it came from decides, and the favored side turns with each tick.
 - A pool is trapped if it has no path to the glass or to the burner's flame. It's a player's territory if all the solid around it is theirs.
 - Growth that has stalled keeps its progress, unless the square that it came from melts.
@@ -41,7 +43,7 @@ The ticket on rounds leaves these open, so they were decided without its owner.
 - On a coarse map, a character shows the commonest thing in its squares other than cool liquid. Rivals are drawn by their initial, so two may look alike.
 - A list shows the top 20. `scores` adds your own place, and so does `wins` if you have a win. Ties go by name.
 - `results` shows the last 20 rounds, and the first 20 of each one's winners by name.
-- There's room for 10,000 players. After that, a newcomer replaces someone who holds no ground, has no opening seed waiting and hasn't dropped or set a seed for 7,200 ticks, counting breaks, or else is refused. Fewest wins goes first, then the lowest score, then the earliest to join.
+- There's room for 10,000 players. After that, a newcomer replaces someone who holds no ground, has no opening seed waiting and hasn't dropped or set a seed for 7,200 ticks, counting breaks, or else is refused. Ground in a finished flask counts until the break ends. Fewest wins goes first, then the lowest score, then the earliest to join.
 - A replaced player's name stays in `results`, but their wins are gone. If still connected they can look, and have to join again to play.
 - One address may try 100 joins an hour, and ask 100 questions a second, with bursts of 300. Each repeat of a watch is a question. One that's over the limit is refused, and the watch goes on.
 - The server takes one connection for each 256 KB of its memory limit, if it has the file descriptors, and tells the rest that it's full. An Internet address may hold half of them, and a local one all.
