@@ -22,6 +22,7 @@ pub type Query =
   | scores
   | results
   | wins
+  | scout(Name)
   | status
 
 table Verb | arguments: Str          | purpose: Str {
@@ -35,6 +36,7 @@ table Verb | arguments: Str          | purpose: Str {
   scores   | ""                      | "list the leaders: a point a tick for each square"
   results  | ""                      | "list the latest rounds, and who won them"
   wins     | ""                      | "list the players who have won the most rounds"
+  scout    | "NAME"                  | "show a player's score, seeds, wins and last drop"
   status   | ""                      | "show the burner, your seeds and your score"
   watch    | "map|probe|scores|..."  | "repeat that, until you send another line"
   help     | ""                      | "show this"
@@ -79,6 +81,7 @@ fn parse_query(words: [Str]) -> Query? {
     ["scores"] => :scores
     ["results"] => :results
     ["wins"] => :wins
+    ["scout", name] => :scout(try Name.of(name))
     ["status"] => :status
     else => none
   }

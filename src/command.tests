@@ -35,3 +35,10 @@ test "each list is asked for by its name" {
   expect parse("wins") == :show(:wins)
   expect parse("watch scores") == :watch(:scores)
 }
+
+test "scout takes just one name" {
+  expect parse("scout ANN") == :show(:scout("ann"))
+  expect parse("watch scout ann") == :watch(:scout("ann"))
+  line = each("scout", "scout 9x", "scout ann bob", "scout {"a".repeat(17)}", "scout é")
+  expect parse(line) fails BadCommand { hint: "usage: scout NAME" }
+}

@@ -162,6 +162,7 @@ pub table Refusal  | message: Str {
   too_many_queries | "too many questions from your address; slow down"
   wrong_key        | "that name and key don't match"
   not_joined       | "join first"
+  unknown_name     | "nobody has that name"
   no_seeds         | "you have no seeds; wait for one to grow back"
   already_falling  | "you already have a seed falling"
 }

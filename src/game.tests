@@ -19,6 +19,7 @@ test "a full game makes room only by forgetting a lapsed player with no ground" 
   expect game.resume("p1", "key") fails :wrong_key
   expect game.seeds_left(second) fails :not_joined
   expect game.player(late).score == 0
+  expect report.answer(game, :scout("p1"), second) fails :unknown_name
 
   // The forgotten player may still be connected.
   expect report.answer(game, :status, second) == report.answer(game, :status, none)

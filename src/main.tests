@@ -35,6 +35,7 @@ test "a visitor is welcomed, can probe the flask, and can quit" {
     expect ask("a", "probe 32 0") == "no that square is outside the flask"
     expect ask("a", "probe 0 24") == "no that square is outside the flask"
     expect ask("a", "help").contains("  probe X Y")
+    expect ask("a", "help").contains("  scout NAME")
 
     reply = write_bytes("a", "quit\nhelp\n", 1s)
     expect reply.bytes() == "ok goodbye\n"
@@ -215,8 +216,19 @@ test "each watcher gets a reply every fourth tick, whatever its neighbors ask" (
   watchers: Watchers,
   chatter: Chatter,
 ) {
-  query = each("status", "scores", "results", "wins", "grains", "pools", "probe 1 1", "map heat")
+  query = each(
+    "status",
+    "scores",
+    "results",
+    "wins",
+    "grains",
+    "pools",
+    "probe 1 1",
+    "map heat",
+    "scout ann",
+  )
   with_server_ticking(4ms, () => {
+    if query == "scout ann" { _ = join("ann") }
     names = List.filled_by(watchers, i => "watcher-{i}")
     began = checkpoint().at
     early = tasks.map(names, name => listen(name, "watch {query}\n", 1ms))
@@ -275,7 +287,7 @@ fn overheard() -> (Text, List<Text>) {
 
     changes = ["join ann", "drop 4 4 0", "drop 20 4 0", "drop 99 4 0"]
     maps = ["map", "map grains", "map heat 4 4", "probe 4 4", "probe 99 4"]
-    lists = ["grains", "pools", "scores", "results", "wins"]
+    lists = ["grains", "pools", "scores", "results", "wins", "scout ann"]
     others = ["status", "help", "resume ann", "watch scores", "quit"]
     for outsider in ["bob", "visitor"] {
       for line in changes[..] + maps + lists + others { replies.push(ask(outsider, line)) }
@@ -470,7 +482,7 @@ fn told_after_openings(openings: [(Str, Str)], ticks: [Int]) -> List<Text> {
     }
 
     maps = ["map", "map grains", "map heat", "probe 10 10"]
-    lists = ["grains", "pools", "scores", "results", "wins", "status"]
+    lists = ["grains", "pools", "scores", "results", "wins", "status", "scout ann"]
     for tick in ticks {
       wait_for_tick(tick)
       for outsider in ["bob", "visitor"] {

@@ -27,6 +27,7 @@ pub fn answer(game: Game, query: Query, viewer: PlayerId?) -> Text {
     :scores => scores(game, viewer)
     :results => results(game)
     :wins => wins(game, viewer)
+    :scout(name) => scout(game, name)
     :status => status(game, viewer)
   }
 }
@@ -154,6 +155,15 @@ fn wins(game: Game, viewer: PlayerId?) -> Text {
   })
 
   ok(ranking.size.with_noun("winner", "winners"), lines)
+}
+
+fn scout(game: Game, name: Str) -> Text {
+  id = game.roster.id_of(name) else fail Refusal.unknown_name
+  seeds = game.seeds_left(id).with_noun("seed", "seeds")
+  ok("{name} {when(game)}", [
+    standing(game, id),
+    "{name} has {seeds} and {game.player(id).wins.with_noun("win", "wins")}",
+  ])
 }
 
 fn status(game: Game, viewer: PlayerId?) -> Text {

@@ -159,3 +159,24 @@ test "the last 20 results are listed, and all are counted" {
   lines = List.filled_by(20, i => "  round {22 - i}: nobody won\n")
   expect answer(game, :results, none) == lines.join("") + "ok 22 rounds\n"
 }
+
+// Seeds are dropped often enough to run out, and a round is long enough for one to grow back.
+test "a scout sees what the player's own status and wins give" (luck: u8) {
+  var game =
+    Game(Grid { width: 16, height: 16 }, luck, Schedule { round_ticks: 45, break_ticks: 45 })
+  ids = [game.enter("ann"), game.enter("bob")]
+  for tick in 0..140 {
+    if tick % 90 < 4 { game.toss(ids[tick % 90 / 3], 5 * (tick % 90), 0) }
+    game.advance()
+    for id in ids {
+      name = game.player(id).name
+      status = answer(game, :status, id).lines().map(line => copy line)
+      seeds = status[4].trim_prefix("  you have ")
+      wins = answer(game, :wins, id).cut_text("{name} has ").1?.lines().first() else "0 wins"
+      for viewer in [none, some(ids[0])] {
+        expect answer(game, :scout(name), viewer)
+          .starts_with("{status[3]}\n  {name} has {seeds} and {wins}\n")
+      }
+    }
+  }
+}
