@@ -105,7 +105,7 @@ spec fn owes_seed(
   }
 }
 
-// Tells each falling seed how it landed, and charges for those that took.
+// Tells each falling seed how it landed, charges for those that took, and notes them for scouts.
 pub fn land(edit drops: Drops, edit roster: Roster, flask: Flask, seeds: [Grain]) {
   proved require are_payable(drops, roster, flask)
   proved require every id: DropId {
@@ -133,5 +133,8 @@ pub fn land(edit drops: Drops, edit roster: Roster, flask: Flask, seeds: [Grain]
     edit drop = drops.at_to_edit(id)
     drop.landing = flask.landing(seeds, drop.seed.origin)
     if drop.landing == :took { roster.spend_seed(drop.seed.owner, flask.next_tick()) }
+
+    // An opening seed got its "ok" when it was set, so it counts even if it hits another.
+    if drop.landing == :took or id is :opening(_) { roster.note_landing(drop.seed) }
   }
 }

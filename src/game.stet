@@ -282,6 +282,16 @@ pub fn Game.opening(self, owner: PlayerId) -> Drop? {
   if drop.rounds_finished == @results.rounds_finished() { drop } else { none }
 }
 
+// The player's latest drop that was answered with "ok", except that nobody else sees their opening
+// seed until it lands.
+pub fn Game.last_drop(self, id: PlayerId, viewer: PlayerId?) -> Grain? {
+  if viewer == id and falling.has_opening_waiting(@drops, id) {
+    return @drops.at(:opening(id)).seed
+  }
+
+  @player(id).last_landed
+}
+
 pub fn Game.landing(self, id: DropId) -> Landing? { @drops.at(id).landing }
 
 pub fn Game.forget_drop(edit self, id: DropId) {

@@ -122,6 +122,16 @@ test "the burner gets round to melting most of the ground" {
   expect 2 * freed.size > frozen.size
 }
 
+test "a last drop stays when its crystal melts" {
+  var game = Game(small, 1)
+  seed = Grain { owner: game.join("ann", "key"), origin: Spot { x: 8, y: 8 }, angle: 0 }
+  _ = game.drop(seed)
+  game.advance()
+  expect game.flask.at(seed.origin).grain() == seed
+  while game.flask.at(seed.origin).is_solid() { game.advance() }
+  expect game.last_drop(seed.owner, none) == seed
+}
+
 test "a break keeps everything as it ended, and the next round keeps none of it" (luck: u8) {
   var game = Game(small, luck, Schedule { round_ticks: 20, break_ticks: 45 })
   ann = game.join("ann", "key")
@@ -165,11 +175,25 @@ test "nobody is replaced while their opening seed waits, even if they lapse in t
   game.advance()
   _ = game.join("after_landing", "key")
   expect ids.filter(id => game.roster.get(id) is none) == ids[1..4]
+
+  // Whoever takes a replaced player's name starts with no last drop.
+  heir = game.join("p1", "key")
+  for viewer in [heir, ids[1]] {
+    expect report.answer(game, :scout("p1"), viewer).contains("p1 has dropped no seed")
+  }
 }
 
 type Few = Int where 1 <= it <= 6
 
-data Entrant { id: PlayerId, seeds: Int = 3, score: Int = 0, wins: Int = 0, seed: Grain? = none }
+data Entrant {
+  id: PlayerId,
+  seeds: Int = 3,
+  score: Int = 0,
+  wins: Int = 0,
+  seed: Grain? = none,
+  last_ok: Grain? = none,  // their latest drop that was answered with "ok"
+  shown: Grain? = none,    // what that was after the last played tick
+}
 
 // A plain model of rounds that are too short for a seed to grow back.
 data Contest {
@@ -197,9 +221,11 @@ fn Contest.play(edit self, before: Flask, game: Game) {
         and before.at(seed.origin).can_freeze()
         and origins.count(origin => origin == seed.origin) == 1 {
       entrant.seeds -= 1
+      entrant.last_ok = seed
       expect game.burner.flame.covers(seed.origin) or game.flask.at(seed.origin).grain() == seed
     }
 
+    entrant.shown = entrant.last_ok
     entrant.score += game.survey.territory(entrant.id)
   }
 }
@@ -226,6 +252,11 @@ fn Contest.expect_same(self, game: Game) {
     player = game.player(entrant.id)
     expect player.score == entrant.score and player.wins == entrant.wins
     expect game.seeds_left(entrant.id) == entrant.seeds
+    expect game.last_drop(entrant.id, none) == entrant.shown
+    for viewer in @entrants {
+      seen = if viewer.id == entrant.id { entrant.last_ok } else { entrant.shown }
+      expect game.last_drop(entrant.id, viewer.id) == seen
+    }
   }
 }
 
@@ -250,7 +281,10 @@ test "rounds agree with a plain model" (
         } else {
           _ = game.drop(seed)
           entrant.seed = seed
+          if model.is_break { entrant.last_ok = seed }
         }
+
+        model.expect_same(game)
       }
       :hang_up(_) => {}
       :pass(ticks) => for _ in 0..ticks {

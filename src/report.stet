@@ -27,7 +27,7 @@ pub fn answer(game: Game, query: Query, viewer: PlayerId?) -> Text {
     :scores => scores(game, viewer)
     :results => results(game)
     :wins => wins(game, viewer)
-    :scout(name) => scout(game, name)
+    :scout(name) => scout(game, name, viewer)
     :status => status(game, viewer)
   }
 }
@@ -157,13 +157,19 @@ fn wins(game: Game, viewer: PlayerId?) -> Text {
   ok(ranking.size.with_noun("winner", "winners"), lines)
 }
 
-fn scout(game: Game, name: Str) -> Text {
+fn scout(game: Game, name: Str, viewer: PlayerId?) -> Text {
   id = game.roster.id_of(name) else fail Refusal.unknown_name
   seeds = game.seeds_left(id).with_noun("seed", "seeds")
   ok("{name} {when(game)}", [
     standing(game, id),
     "{name} has {seeds} and {game.player(id).wins.with_noun("win", "wins")}",
+    "{name} {describe_last_drop(game.last_drop(id, viewer))}",
   ])
+}
+
+fn describe_last_drop(last_drop: Grain?) -> Text {
+  seed = last_drop else return "has dropped no seed"
+  "last dropped at {seed.origin} at angle {seed.angle}"
 }
 
 fn status(game: Game, viewer: PlayerId?) -> Text {

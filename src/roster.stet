@@ -1,7 +1,7 @@
 // Everyone who has joined. A player stays on the roster after disconnecting.
 import shared_state { Table, Visitor }
 import ./counter
-import ./grain { PlayerId }
+import ./grain { Grain, PlayerId }
 import ./pouch { Pouch }
 
 const max_players = 10_000
@@ -24,6 +24,9 @@ pub type Player {
   pub readonly score: Int = 0,
   pub readonly wins: Int = 0,
   pub readonly pouch: Pouch = Pouch(),
+
+  // Of their drops that were answered with "ok", the latest to have landed. Anyone may see it.
+  pub readonly last_landed: Grain? = none,
 }
 
 pub fn Player.has_lapsed(self, tick: Size) -> Bool {
@@ -125,6 +128,10 @@ pub fn Roster.note_play(edit self, id: PlayerId, tick: Size) {
   claim every other: PlayerId { other == id or @get(other) == (old self).get(other) }
 
   @players.at_to_edit(id).last_played_tick = tick
+}
+
+pub fn Roster.note_landing(edit self, seed: Grain) {
+  @players.at_to_edit(seed.owner).last_landed = seed
 }
 
 pub fn Roster.id_of(self, name: Str) -> PlayerId? {
