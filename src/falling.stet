@@ -105,6 +105,28 @@ spec fn owes_seed(
   }
 }
 
+// Each of the drops that are `done` is its player's last if it took or was an opening seed. Nobody
+// else's last drop has changed.
+pub spec fn are_noted(
+  done: [DropId],
+  drops: Drops,
+  before: Roster,
+  after: Roster,
+  flask: Flask,
+  seeds: [Grain],
+) -> Bool {
+  (every id: DropId {
+    if done.has(id) and falling_seed(drops, id) is some(seed) {
+      is_ok = id is :opening(_) or flask.should_take(seeds, seed)
+      after.last_landed(seed.owner) == if is_ok { seed } else { before.last_landed(seed.owner) }
+    }
+  })
+    and every owner: PlayerId {
+      after.last_landed(owner) == before.last_landed(owner)
+        or any id in done { falling_seed(drops, id)?.owner == owner }
+    }
+}
+
 // Tells each falling seed how it landed, charges for those that took, and notes them for scouts.
 pub fn land(edit drops: Drops, edit roster: Roster, flask: Flask, seeds: [Grain]) {
   proved require are_payable(drops, roster, flask)
@@ -114,6 +136,7 @@ pub fn land(edit drops: Drops, edit roster: Roster, flask: Flask, seeds: [Grain]
 
   claim never panics except [counter.tick_after]
   claim have_landed(falling_ids(old drops), old drops, drops, flask, seeds)
+  claim are_noted(falling_ids(old drops), old drops, old roster, roster, flask, seeds)
   claim every owner: PlayerId {
     owes = owes_seed(owner, falling_ids(old drops), old drops, flask, seeds)
     roster.has_paid(old roster, owner, owes, flask.tick + 1)
@@ -122,6 +145,7 @@ pub fn land(edit drops: Drops, edit roster: Roster, flask: Flask, seeds: [Grain]
   ids = falling_ids(drops)
   for done, id in ids {
     invariant have_landed(ids[..done], old drops, drops, flask, seeds)
+    invariant are_noted(ids[..done], old drops, old roster, roster, flask, seeds)
     invariant every owner: PlayerId {
       owes = owes_seed(owner, ids[..done], old drops, flask, seeds)
       roster.has_paid(old roster, owner, owes, flask.tick + 1)

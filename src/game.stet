@@ -60,7 +60,7 @@ pub type Game {
       }
     }
   }
-  // Only a tick changes the flask, a score, a pouch, a count of wins or the results.
+  // Only a tick changes the flask, a score, a pouch, a count of wins, a landed drop or the results.
   claim every method except [advance, rest] { @stands_as(old self) }
   claim every method { @schedule == old @schedule }
   claim every method { @keeps_keys(old self) and @forgets_only_lapsed(old self) }
@@ -89,7 +89,10 @@ spec fn Game.stands_as(self, before: Game) -> Bool {
     and identical(@results, before.results)
     and every id: PlayerId {
       if before.roster.get(id) is some(was) and @roster.get(id) is some(player) {
-        player.score == was.score and player.pouch == was.pouch and player.wins == was.wins
+        player.score == was.score
+          and player.pouch == was.pouch
+          and player.wins == was.wins
+          and player.last_landed == was.last_landed
       }
     }
 }
@@ -190,6 +193,7 @@ pub fn Game.join(edit self, name: Name, key: Str) -> PlayerId {
       and @roster.get(result) is some(player)
       and player.score == 0
       and player.wins == 0
+      and player.last_landed is none
       and player.pouch.seeds(@flask.tick) == 3
   }
 
@@ -285,6 +289,12 @@ pub fn Game.opening(self, owner: PlayerId) -> Drop? {
 // The player's latest drop that was answered with "ok", except that nobody else sees their opening
 // seed until it lands.
 pub fn Game.last_drop(self, id: PlayerId, viewer: PlayerId?) -> Grain? {
+  claim if @roster.get(id) is some(player) {
+    waiting = falling_seed(@drops, :opening(id))
+    succeeds
+      and result == if viewer == id and waiting is not none { waiting } else { player.last_landed }
+  }
+
   if viewer == id and falling.has_opening_waiting(@drops, id) {
     return @drops.at(:opening(id)).seed
   }
@@ -351,6 +361,21 @@ pub fn Game.advance(edit self) {
       @drops.get(id)?.landing is some(landing)
         and (landing is :took) == before.flask.should_take(before.falling_seeds(), seed)
     }
+  }
+
+  // A seed becomes its player's last drop as it lands, if it takes or is an opening seed. Nothing
+  // else changes a last drop, such as melting or a new round.
+  claim if is_played {
+    falling.are_noted(
+      falling_ids(before.drops),
+      before.drops,
+      before.roster,
+      @roster,
+      before.flask.value,
+      before.falling_seeds(),
+    )
+  } else {
+    every id: PlayerId { @roster.last_landed(id) == before.roster.last_landed(id) }
   }
 
   // A round's top scorers each gain a win as it ends, and there's no other way to gain one.

@@ -158,6 +158,8 @@ fn wins(game: Game, viewer: PlayerId?) -> Text {
 }
 
 fn scout(game: Game, name: Str, viewer: PlayerId?) -> Text {
+  claim succeeds == game.roster.has_name(name)
+
   id = game.roster.id_of(name) else fail Refusal.unknown_name
   seeds = game.seeds_left(id).with_noun("seed", "seeds")
   ok("{name} {when(game)}", [

@@ -130,7 +130,15 @@ pub fn Roster.note_play(edit self, id: PlayerId, tick: Size) {
   @players.at_to_edit(id).last_played_tick = tick
 }
 
+pub spec fn Roster.last_landed(self, id: PlayerId) -> Grain? { @get(id)?.last_landed }
+
 pub fn Roster.note_landing(edit self, seed: Grain) {
+  proved require @get(seed.owner) is not none
+  claim never panics
+  claim (old self).get(seed.owner) is some(was)
+    and @get(seed.owner) == Player { ..was, last_landed: seed }
+  claim every other: PlayerId { other == seed.owner or @get(other) == (old self).get(other) }
+
   @players.at_to_edit(seed.owner).last_landed = seed
 }
 
@@ -140,20 +148,24 @@ pub fn Roster.id_of(self, name: Str) -> PlayerId? {
   @ids.get(name)
 }
 
-// The player is as they were `before`, but with one seed fewer if they owed one.
+// Apart from `last_landed`, the player is as they were `before`, but with one seed fewer if they
+// owed one.
 pub spec fn Roster.has_paid(self, before: Roster, id: PlayerId, owes: Bool, now: Int) -> Bool {
-  if not owes { return @get(id) == before.get(id) }
-  Size.of(now) is some(tick)
-    and before.get(id) is some(was)
-    and @get(id) is some(player)
-    and player == Player { ..was, pouch: player.pouch }
-    and player.pouch.seeds(tick) == was.pouch.seeds(tick) - 1
+  was = before.get(id) else return not owes and @get(id) is none
+  @get(id) is some(player)
+    and player == Player { ..was, pouch: player.pouch, last_landed: player.last_landed }
+    and if owes {
+      Size.of(now) is some(tick) and player.pouch.seeds(tick) == was.pouch.seeds(tick) - 1
+    } else {
+      player.pouch == was.pouch
+    }
 }
 
 pub fn Roster.spend_seed(edit self, id: PlayerId, tick: Size) {
   proved require @get(id) is some(player) and player.pouch.seeds(tick) > 0
   claim never panics except [counter.tick_after]
   claim every other: PlayerId { @has_paid(old self, other, other == id, tick) }
+  claim every other: PlayerId { @last_landed(other) == (old self).last_landed(other) }
 
   @players.at_to_edit(id).pouch.spend(tick)
 }
