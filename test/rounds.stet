@@ -36,5 +36,6 @@ fn main() {
   _ = tasks.map_index(player_count, number => set_opening_and_leave(number))
   wait_until_over(edit visitor, 2)
   expect_reply(edit visitor, "wins", "ok {player_count} winners")
+  expect_reply(edit visitor, "scout player0", "ok player0 at tick")
   driver.stop_server(server)
 }

@@ -18,6 +18,7 @@ fn play(port: net.Port, number: Int) {
   }
 
   expect_reply(edit client, "map", "ok owners")
+  expect_reply(edit client, "scout player{number}", "ok player{number} at tick")
 }
 
 fn look_around(port: net.Port) {

@@ -58,5 +58,5 @@ fn play_beside_flood(line: Str) {
 
 // Replies come about in different ways: from help, a typo, a question, a watch or a change.
 fn main() {
-  for line in ["help", "x", "map", "watch map", "join a"] { play_beside_flood(line) }
+  for line in ["help", "x", "map", "watch map", "scout ann", "join a"] { play_beside_flood(line) }
 }
