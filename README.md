@@ -46,8 +46,9 @@ After half a minute, you'll see something like this:
 | `probe X Y` | Gives a square's temperature, and its grain or pool |
 | `grains`, `pools`, `scores` | List the largest grains, the largest trapped pools and the leaders |
 | `results`, `wins` | List the last 20 rounds with their winners, and the players with the most wins |
+| `scout NAME` | Shows any player's points, squares, seeds and wins, and the square and angle of their latest drop that was answered with `ok` |
 | `status` | Shows where the burner is heading, when the round ends or the next opens, and your score, seeds and opening seed |
-| `watch …` | Repeats any command from the five rows above every fourth tick, until you send another line |
+| `watch …` | Repeats any command from the six rows above every fourth tick, until you send another line |
 | `help`, `quit` | |
 
 A reply is any number of indented lines, and then one line that begins with `ok` or `no`.
@@ -63,8 +64,8 @@ A reply is any number of indented lines, and then one line that begins with `ok`
 
 - **Winning.** After a round's last tick, everyone with the top score gains a win, unless that score is 0.
 - **The break.** The flask, the burner and the scores stay as they ended. You can still look and join.
-- **Opening seeds.** In a break, `drop` sets your opening seed, even if you have no seeds left, and another replaces it. Nobody else sees it. It lands in the next round's first tick, whether or not you're connected, and collides or is paid for as any seed is. From the break's end, it's your one falling seed.
-- **The next round** has a new flask, and everyone has 0 points and three seeds. The burner carries on from where it stood, and so do names, keys, wins and watches.
+- **Opening seeds.** In a break, `drop` sets your opening seed, even if you have no seeds left, and another replaces it. Nobody else sees it until it lands, so `scout` shows them your drop before it. It lands in the next round's first tick, whether or not you're connected, and collides or is paid for as any seed is. From the break's end, it's your one falling seed.
+- **The next round** has a new flask, and everyone has 0 points and three seeds. The burner carries on from where it stood, and so do names, keys, wins, last drops and watches.
 
 ## What's proved
 These hold for every game, of any size.
@@ -91,8 +92,13 @@ These hold for every game, of any size.
 - A round's result has the top score and names only its winners, all of them up to 20. It never changes, and is dropped after 20 more rounds. That the names are in order, each once, is only tested.
 - A break's ticks leave the flask, the burner, the scores and the opening seeds alone, except that the last brings a flask of liquid at 20 degrees with no growth under way, and gives everyone 0 points and three seeds.
 - A drop in a break replaces just that player's opening seed. It lands in the next played tick, and either takes or hits another. That it survives a disconnection is only tested.
-- If two games differ only in the square and angle of my waiting opening seed, everyone else's questions, joins, resumes and drops have the same answers in both, until the tick in which it lands. This stops where the proof about keys does.
+- If two games differ only in the square and angle of my waiting opening seed, everyone else's questions (`scout` among them), joins, resumes and drops have the same answers in both, until the tick in which it lands. This stops where the proof about keys does.
 - Opening seeds land together, so their order makes no difference to the flask. That it makes none to any reply is only tested.
+
+**Scouting**
+- A question only gets to read the game, so scouting changes nothing in it. A scout is answered just if somebody has that name.
+- A seed becomes its player's last drop as it lands, just if it takes or is an opening seed. Nothing else changes that, neither melting nor a new round, and a newcomer has none. Until then, an opening seed counts as the last drop for its own player alone.
+- The lines that a scout is sent are only tested, including that their points, squares, seeds and wins agree with `status` and `wins`.
 
 **Keys**
 - If two games differ only in their keys, every question, join and drop has the same answer or refusal in both, and that stays so after any joins, drops and ticks. A wrong key is refused in the same way, however near it was.
