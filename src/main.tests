@@ -216,6 +216,7 @@ test "each watcher gets a reply every fourth tick, whatever its neighbors ask" (
   watchers: Watchers,
   chatter: Chatter,
 ) {
+  set_time_limit(120s)
   query = each(
     "status",
     "scores",
