@@ -68,7 +68,7 @@ A reply is any number of indented lines, and then one line that begins with `ok`
 - **The next round** has a new flask, and everyone has 0 points and three seeds. The burner carries on from where it stood, and so do names, keys, wins, last drops and watches.
 
 ## What's proved
-These hold for every game, of any size.
+These hold for every game, of any size. They cover what the game does with a request, and the answer that it hands to your connection. Reading your lines and sending the replies is only tested, as are the limits on an address, which can refuse a join or a question that the game would accept.
 
 **Each flask**
 - A square turns solid only if it was liquid below 50 degrees, and either a seed landed on it or that same grain adjoined it.
@@ -79,12 +79,13 @@ These hold for every game, of any size.
 - Freezing or melting a square leaves its heat unchanged, counting what liquid has yet to release. The flask's heat is always what it began with, plus what the burner gave, less what the bath took.
 
 **The game**
-- A played tick moves the flask on once, with all the seeds that were falling. No command changes the flask, a score, a pouch or a count of wins, except that a join to a full game may replace a lapsed player who has no ground, no seed falling and no opening seed waiting. The roster's choice among them goes by fewest wins, and then lowest score. When a player lapses, and that a join follows that choice, is only tested.
-- Each played tick, a score rises by exactly the player's solid, plus the liquid that they alone have cut off from the glass and the flame. No square counts for two players. The flame that decides this is the one that melted in that tick, and the game keeps it there until the next.
+- A played tick moves the flask on once, with all the seeds that were falling. No command changes the flask, or the score, seeds or wins of anyone who stays in the game.
+- A player is replaced only by a join to a full game, and only if they've lapsed by not dropping for a long time, hold no ground, and have no seed falling or waiting. How long it takes to lapse is only tested. The choice among such players goes by fewest wins and then lowest score, but that a join uses that choice is only tested.
+- Each played tick, a score rises by exactly the player's solid, plus each pool that touches only their solid, and neither the glass nor that tick's flame. No square counts for two players.
 - A player pays one seed if theirs takes, and otherwise nothing. One grows back every 40 played ticks, up to three.
 - A player's drop is accepted just if it's over the flask, and either it's a break, or they have a seed and none falling. The game accepts a free name if there's room, and a `resume` just if it has that name's key.
-- A connection drops seeds only for a player that it has joined or resumed as. That it's the latest of those is only tested.
-- A tick's work always ends, and no check in it can fail, unless the count of ticks, a score, a count of wins or a total of heat overflows, which takes billions of ticks. That would stop the server, as would running out of memory.
+- A connection drops seeds only for a player that it has joined or resumed as. That it drops for the latest of those, and sees only that player's waiting opening seed, is only tested.
+- A tick's work always ends, and no check in it can fail, unless a count or a total overflows, which takes billions of ticks. Nothing is proved about memory. If the game needs about 80% of the server's memory limit, a tick fails, the server stops and the game is lost. Joins alone can bring that about (see REVIEWS.md).
 
 **Rounds**
 - Rounds and breaks begin and end at the ticks that their lengths give. Reading those from the options is only tested.
@@ -92,19 +93,19 @@ These hold for every game, of any size.
 - A round's result has the top score and names only its winners, all of them up to 20. It never changes, and is dropped after 20 more rounds. That the names are in order, each once, is only tested.
 - A break's ticks leave the flask, the burner, the scores and the opening seeds alone, except that the last brings a flask of liquid at 20 degrees with no growth under way, and gives everyone 0 points and three seeds.
 - A drop in a break replaces just that player's opening seed. It lands in the next played tick, and either takes or hits another. That it survives a disconnection is only tested.
-- If two games differ only in the square and angle of my waiting opening seed, everyone else's questions (`scout` among them), joins, resumes and drops have the same answers in both, until the tick in which it lands. This stops where the proof about keys does.
 - Opening seeds land together, so their order makes no difference to the flask. That it makes none to any reply is only tested.
 
 **Scouting**
-- A question only gets to read the game, so scouting changes nothing in it. A scout is answered just if somebody has that name.
-- A seed becomes its player's last drop as it lands, just if it takes or is an opening seed. Nothing else changes that, neither melting nor a new round, and a newcomer has none. Until then, an opening seed counts as the last drop for its own player alone.
+- The code that answers a question can only read the game, so a scout's answer changes nothing in it. The game answers a scout just if somebody has that name.
+- A seed becomes its player's last drop as it lands, just if it takes or is an opening seed. Nothing else changes that, neither melting nor a new round, and a newcomer has none. An opening seed that hasn't landed counts as the last drop for its own player alone.
 - The lines that a scout is sent are only tested, including that their points, squares, seeds and wins agree with `status` and `wins`.
 
-**Keys**
-- If two games differ only in their keys, every question, join and drop has the same answer or refusal in both, and that stays so after any joins, drops and ticks. A wrong key is refused in the same way, however near it was.
-- That proof stops at the answers that the game hands to a connection, and a new kind of request has to be added to it. That keys are random, and that the lines which are sent give none away, is only tested. Nothing checks how long a reply takes, though keys are compared in constant time.
+**Secrets**
+- The game's answer to a question, a join or a drop never depends on anyone's key. A wrong key is refused in the same way, however near it was. That keys are random is only tested.
+- Until your opening seed lands, the game's answers to everyone else's questions (`scout` among them), joins, resumes and drops don't depend on its square or angle.
+- That the lines which are sent give neither secret away is only tested, and a new kind of request has to be added to these proofs. Nothing checks how long a reply takes, though keys are compared in constant time.
 
-The rest is only tested: that the clock keeps time, what maps, probes and lists show, the limits on an address, and the protocol, including clients that act at once. Outside a tick, overflow and indexes are checked at run time, and a failed check ends just that connection.
+The rest is only tested: that the clock keeps time, what maps, probes, lists and `status` show, and clients that act at once. Outside a tick, overflow and indexes are checked at run time, and a failed check ends just that connection.
 
 ## Where things are
 In src/, flask.stet is one tick of the physics, built from square, grain, growth, heat and burner. survey.stet finds grains and pools, with flood, and territory.stet has the rule that they're proved against. game.stet is the shared state, with roster, keyring, pouch, falling, schedule and results, and clock.stet moves it on. counter.stet has the sums that could overflow. talk.stet serves a connection, with command, report and chart, and secrecy.stet has the proofs about keys and opening seeds.
