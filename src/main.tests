@@ -645,3 +645,37 @@ test "who set their opening seed first makes no difference" {
   bob = ("bob", each("10 10 5", "12 10 0"))
   expect told_after_openings([ann, bob], [8, 9, 11]) == told_after_openings([bob, ann], [8, 9, 11])
 }
+
+test "equal grains are listed and lettered by their owner's name" {
+  with_options("{game_of_cases} --round 10", () => {
+    for name in ["zed", "ann"] { _ = join(name) }
+    send_drop("zed", "10 10 0")
+    send_drop("ann", "50 10 0")
+    wait_for_tick(10)
+    expect ask("visitor", "grains") == """
+        A ann's grain from 50,10 at angle 0: 9 squares
+        B zed's grain from 10,10 at angle 0: 9 squares
+      ok 2 grains
+      """
+    expect ask("visitor", "map grains").lines()[4]
+      == "  9 .....BBBB.......................AAAA......."
+  })
+}
+
+test "a player's equal grains are listed by where their seeds fell" {
+  with_options("{game_of_cases} --round 10", () => {
+    for name in ["zed", "ann"] { _ = join(name) }
+    send_drop("zed", "10 10 0")
+    wait_for_tick(2)
+    send_drop("ann", "30 20 0")
+    wait_for_tick(3)
+    send_drop("ann", "50 10 0")
+    wait_for_tick(10)
+    expect ask("visitor", "grains") == """
+        A zed's grain from 10,10 at angle 0: 9 squares
+        B ann's grain from 50,10 at angle 0: 5 squares
+        C ann's grain from 30,20 at angle 0: 5 squares
+      ok 3 grains
+      """
+  })
+}
