@@ -1,3 +1,4 @@
+import random
 import ./grain { Angle }
 import ./grid { Coordinate, Grid }
 import ./roster { Name }
@@ -179,4 +180,60 @@ test "a scout sees what the player's own status and wins give" (luck: u8) {
       }
     }
   }
+}
+
+// Players whose names are in no order drop up to three seeds each, on the dark squares of a
+// chessboard. That gives more grains and pools than a list shows, and many that are equal.
+fn crowded_game(luck: u8) -> Game {
+  var game = Game(Grid { width: 16, height: 16 }, luck), rng = random.new(luck)
+  var numbers = List.filled_by(80, i => i)
+  rng.shuffle(edit numbers)
+  ids = numbers.map(number => game.enter("p{number}"))
+  for tick in 0..1 + rng.below(8) {
+    for id in ids {
+      y = rng.below(16)
+      if tick < 3 { game.toss(id, 2 * rng.below(8) + y % 2, y) }
+    }
+
+    game.advance()
+  }
+
+  game
+}
+
+test "grains are listed and lettered by area, name, and the seed's y, x and angle" (luck: u8) {
+  game = crowded_game(luck)
+  solid = game.flask.squares.filter_map(square => square.grain())
+  all = Set.of(solid).keys().sorted_by(grain => {
+    name = copy game.player(grain.owner).name
+    (-solid.count(other => other == grain), name, grain.origin.y, grain.origin.x, grain.angle)
+  })
+
+  listed = all.first_items(20)
+  lines = List.filled_by(listed.size, at => {
+    area = solid.count(grain => grain == listed[at])
+    "{Char('A' + u8(at))} {describe_grain(game, listed[at])}: {squares(area)}"
+  })
+
+  expect answer(game, :grains, none) == ok("{all.size} grains", lines)
+
+  rows = answer(game, :map(:grains, none), none).lines().map(line => copy line)
+  for at, square in game.flask.squares {
+    grain = square.grain() else continue
+    letter: u8 = if listed.find(grain) is some(place) { 'A' + u8(place) } else { '%' }
+    expect rows[1 + at / 16][6 + 2 * (at % 16)] == letter
+  }
+}
+
+test "pools are listed by area, and then by the listed square's y and x" (luck: u8) {
+  game = crowded_game(luck)
+  all = flood.find_bodies(game.flask.value, game.burner.flame).0
+    .filter(body => body.is_trapped)
+    .sorted_by(pool => (-pool.area, pool.start.y, pool.start.x))
+  lines = all.first_items(20).map(pool => {
+    probed = answer(game, :probe(pool.start), none)
+    "at {pool.start}: {probed.cut_text("a pool of ").1?.trim() else "open liquid"}"
+  })
+
+  expect answer(game, :pools, none) == ok(all.size.with_noun("pool", "pools"), lines)
 }
