@@ -41,7 +41,8 @@
 - A player may have several connections, but only one seed falling at a time.
 - Anyone may look without joining. Commands and names ignore case.
 - On a coarse map, a character shows the commonest thing in its squares other than cool liquid. Rivals are drawn by their initial, so two may look alike.
-- A list shows the top 20. `scores` adds your own place, and so does `wins` if you have a win. Ties go by name.
+- A list shows the top 20. `scores` adds your own place, and so does `wins` if you have a win. Equal scores or wins go by name.
+- Equal grains go by their owner's name, and then by the seed's y, x and angle, lowest first. That also decides which 20 are listed, and their letters in `map grains`. Equal pools go by the listed square's y, and then its x.
 - `results` shows the last 20 rounds, and the first 20 of each one's winners by name.
 - There's room for 10,000 players. After that, a newcomer replaces someone who holds no ground, has no opening seed waiting and hasn't dropped or set a seed for 7,200 ticks, counting breaks, or else is refused. Ground in a finished flask counts until the break ends. Fewest wins goes first, then the lowest score, then the earliest to join.
 - A replaced player's name stays in `results`, but their wins are gone. If still connected they can look, and have to join again to play.

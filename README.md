@@ -108,6 +108,6 @@ These hold for every game, of any size. They cover what the game does with a req
 The rest is only tested: that the clock keeps time, what maps, probes, lists and `status` show, and clients that act at once. Outside a tick, overflow and indexes are checked at run time, and a failed check ends just that connection.
 
 ## Where things are
-In src/, flask.stet is one tick of the physics, built from square, grain, growth, heat and burner. survey.stet finds grains and pools, with flood, and territory.stet has the rule that they're proved against. game.stet is the shared state, with roster, keyring, pouch, falling, schedule and results, and clock.stet moves it on. counter.stet has the sums that could overflow. talk.stet serves a connection, with command, report and chart, and secrecy.stet has the proofs about keys and opening seeds.
+In src/, flask.stet is one tick of the physics, built from square, grain, growth, heat and burner. survey.stet finds the pools, with flood, and territory.stet has the rule that they're proved against. census.stet ranks the grains. game.stet is the shared state, with roster, keyring, pouch, falling, schedule and results, and clock.stet moves it on. counter.stet has the sums that could overflow. talk.stet serves a connection, with command, report and chart, and secrecy.stet has the proofs about keys and opening seeds.
 
 test/run.stet plays the built server with the largest flask, test/rounds.stet takes it through a break, test/unread.stet floods it while it has little memory, and test/paces.stet checks the range of every possible pace.

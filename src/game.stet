@@ -1,6 +1,7 @@
 // The state that all connections share.
 import shared_state { SharedState, Table, Visitor }
 import ./burner { Burner }
+import ./census { GrainArea, rank_grains }
 import ./counter
 import ./falling { Drop, DropId, Drops, are_payable, falling_ids, falling_seed, has_seed_falling }
 import ./flask { Flask, Landing }
@@ -22,6 +23,7 @@ pub type Game {
   pub readonly tick: Size = 0,
   pub readonly flask: Frozen<Flask>,
   pub readonly survey: Frozen<Survey>,
+  pub readonly grains: Frozen<List<GrainArea>> = Frozen.of([]),
   pub readonly burner: Burner,
   pub readonly roster: Roster = Roster(),
   pub readonly results: Results = Results(),
@@ -85,6 +87,7 @@ spec fn Game.stands_as(self, before: Game) -> Bool {
   @tick == before.tick
     and identical(@flask, before.flask)
     and identical(@survey, before.survey)
+    and identical(@grains, before.grains)
     and identical(@burner, before.burner)
     and identical(@results, before.results)
     and every id: PlayerId {
@@ -104,10 +107,13 @@ spec fn Game.has_rested_from(self, before: Game) -> Bool {
     and identical(@drops, before.drops)
     and @next_drop_number == before.next_drop_number
     and if @is_in_break() {
-      identical(@flask, before.flask) and identical(@roster, before.roster)
+      identical(@flask, before.flask)
+        and identical(@grains, before.grains)
+        and identical(@roster, before.roster)
     } else {
       identical(@flask.value, Flask(before.flask.grid, @tick))
         and @flask.is_fresh()
+        and @grains.is_empty()
         and @roster.is_reset_from(before.roster)
     }
 }
@@ -118,6 +124,7 @@ pub spec fn Game.differs_only_in_keys(self, other: Game) -> Bool {
     and identical(@roster, other.roster)
     and identical(@flask, other.flask)
     and identical(@survey, other.survey)
+    and identical(@grains, other.grains)
     and identical(@burner, other.burner)
     and identical(@results, other.results)
     and identical(@drops, other.drops)
@@ -131,6 +138,7 @@ pub spec fn Game.differs_only_in_opening(self, other: Game, owner: PlayerId) -> 
     and identical(@roster, other.roster)
     and identical(@flask, other.flask)
     and identical(@survey, other.survey)
+    and identical(@grains, other.grains)
     and identical(@burner, other.burner)
     and identical(@results, other.results)
     and identical(@keyring, other.keyring)
@@ -331,6 +339,8 @@ pub fn Game.advance(edit self) {
     identical(@flask.value, before.flask.next(before.falling_seeds(), @burner.flame))
   }
 
+  claim if is_played { identical(@grains.value, rank_grains(@flask.value, @roster)) }
+
   // Each player scores the ground that they then hold.
   claim every id: PlayerId {
     if is_played and before.roster.get(id) is some(was) {
@@ -420,6 +430,8 @@ pub fn Game.advance(edit self) {
     @roster.award_wins()
     @results.record(round, @roster)
   }
+
+  @grains = Frozen.of(rank_grains(@flask.value, @roster))
 }
 
 // A tick of a break. The last one opens the next round.
@@ -432,5 +444,6 @@ fn Game.rest(edit self) {
 
   @flask = Frozen.of(Flask(@flask.grid, @tick))
   @survey = Frozen.of(Survey(@flask.value, @burner.flame))
+  @grains = Frozen.of([])
   @roster.start_round()
 }

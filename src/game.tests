@@ -148,7 +148,7 @@ test "a break keeps everything as it ended, and the next round keeps none of it"
   expect game.player(ann) == ended.player(ann) and game.seeds_left(ann) == ended.seeds_left(ann)
 
   game.advance()
-  expect game.flask.squares == Flask(small).squares and game.survey.grains.is_empty()
+  expect game.flask.squares == Flask(small).squares and game.grains.is_empty()
   expect game.burner.flame == ended.burner.flame and game.burner.goal == ended.burner.goal
   expect game.player(ann).score == 0 and game.seeds_left(ann) == 3
   expect game.resume("ann", "key") == ann

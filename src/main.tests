@@ -658,7 +658,7 @@ test "equal grains are listed and lettered by their owner's name" {
       ok 2 grains
       """
     expect ask("visitor", "map grains").lines()[4]
-      == "  9 .....BBBB.......................AAAA......."
+      == "    9 .....BBBB.......................AAAA......."
   })
 }
 

@@ -93,7 +93,7 @@ fn describe_pool(game: Game, pool: Body) -> Text {
 fn squares(count: Int) -> Text { count.with_noun("square", "squares") }
 
 fn grains(game: Game) -> Text {
-  all = game.survey.grains
+  all = game.grains
   var lines = List<Text>()
   for at, entry in all.first_items(grain_marks.size) {
     lines.push("{Char(grain_marks[at])} {describe_grain(game, entry.grain)}: {squares(entry.area)}")

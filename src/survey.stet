@@ -1,18 +1,14 @@
-// Maps the flask's grains and trapped pools, and works out who holds what.
+// Maps the flask's trapped pools, and works out who holds what.
 import ./burner { Flame }
 import ./flask { Flask }
 import ./flood { Body, find_bodies, is_right_holder }
-import ./grain { Grain, PlayerId }
-import ./grid { max_area }
+import ./grain { PlayerId }
 import ./territory { Enclosure, ground_held, holds, is_undisputed, owner_at, owns_solid }
-
-pub data GrainArea { grain: Grain, area: Size }
 
 pub type Survey {
   bodies: List<Body>,
-  body_numbers: List<Size?>,             // for each square
-  pub readonly pools: List<Body>,        // the largest first
-  pub readonly grains: List<GrainArea>,  // the largest first
+  body_numbers: List<Size?>,       // for each square
+  pub readonly pools: List<Body>,  // the largest first
   pub readonly territories: Map<PlayerId, Int>,
 }
 
@@ -47,7 +43,7 @@ pub fn Survey.new(flask: Flask, flame: Flame) -> Survey {
   }
 
   pools = bodies.filter(body => body.is_trapped).sorted_by(pool => -pool.area)
-  Survey { bodies, body_numbers, pools, grains: measure_grains(flask), territories: tally(holders) }
+  Survey { bodies, body_numbers, pools, territories: tally(holders) }
 }
 
 // Returns none for solid, and for open liquid.
@@ -57,20 +53,6 @@ pub fn Survey.pool_at(self, at: Size) -> Body? {
 }
 
 pub fn Survey.territory(self, player: PlayerId) -> Int { @territories.get(player) else 0 }
-
-fn measure_grains(flask: Flask) -> List<GrainArea> {
-  claim never panics
-
-  var areas = Map<Grain, Int>()
-  runs = flask.squares.chunks_by(square => square.grain())
-  for done, run in runs {
-    invariant areas.size <= done and every _, area in areas { 0 <= area <= done * max_area }
-
-    if run[0].grain() is some(grain) { areas.get_or_insert(grain, 0) += run.size }
-  }
-
-  areas.map((grain, area) => GrainArea { grain, area }).sorted_by(entry => -entry.area)
-}
 
 // Counts each player's squares, given who holds each square.
 fn tally(holders: [PlayerId?]) -> Map<PlayerId, Int> {

@@ -1,4 +1,5 @@
 import random
+import ./grain { Grain }
 import ./grid { Grid, Spot }
 
 const small: Grid = Grid { width: 16, height: 16 }
@@ -54,15 +55,6 @@ test "liquid that the flame touches is free, whoever surrounds it" {
 test "a rival's seed in a pool spoils it" {
   survey = surveyed(drawn([".111.", "1.2.1", "1...1", ".111."]))
   expect survey.pools.map(pool => (pool.area, pool.holder)) == [(5, none)]
-}
-
-test "grains are listed by area" {
-  early = Grain { owner: 1, origin: Spot { x: 9, y: 9 }, angle: 0 }
-  late = Grain { owner: 1, origin: Spot { x: 1, y: 1 }, angle: 0 }
-  var flask = Flask(small).next([early], far_flame)
-  for _ in 0..3 { flask = flask.next([], far_flame) }
-  expect surveyed(flask.next([late], far_flame)).grains
-    == [GrainArea { grain: early, area: 5 }, GrainArea { grain: late, area: 1 }]
 }
 
 // The marks that can be reached from a square through liquid, with '#' for the glass.
