@@ -679,3 +679,30 @@ test "a player's equal grains are listed by where their seeds fell" {
       """
   })
 }
+
+const too_many_drops = "no too many drops from your address; try later"
+
+// Sends all the lines at once, and returns their replies, which have one line each.
+fn ask_all(connection: Str, lines: Str) -> List<Text> {
+  count = lines.count("\n")
+  reply = write_bytes_until(
+    connection,
+    lines,
+    5s,
+    reply => reply.bytes().count(byte => byte == '\n') >= count,
+  )
+  reply.bytes().utf8_lossy().lines().map(line => copy line)
+}
+
+test "an address has 3,000 drops for all its players, and one more changes nothing" {
+  with_options("{game_of_cases} --round 10", () => {
+    for name in ["ann", "bob"] { _ = join(name) }
+    wait_for_tick(10)
+    expect ask_all("ann", "drop 10 10 0\n".repeat(3000))
+      == List.filled(3000, "ok your opening seed is set for 10,10 at angle 0")
+    expect ask("ann", "drop 20 20 0") == too_many_drops
+    expect ask("bob", "drop 30 10 0") == too_many_drops
+    expect ask("ann", "status").contains("your opening seed is set for 10,10 at angle 0")
+    expect not ask("bob", "status").contains("opening")
+  })
+}

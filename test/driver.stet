@@ -2,6 +2,8 @@
 import exec
 import net
 import settings
+import sockets { Sockets }
+import tasks
 import server/listener
 
 pub fn port() -> net.Port { settings.port("PORT") else panic("PORT isn't set") }
@@ -32,11 +34,67 @@ pub fn read_reply(edit client: listener.Connection) -> Text {
   }
 }
 
-pub fn expect_reply(edit client: listener.Connection, line: Str, start: Str) {
+// Returns the rest of the reply's last line, which has to begin with `start`.
+pub fn expect_reply(edit client: listener.Connection, line: Str, start: Str) -> ignorable Text {
   client.send("{line}\n")
   reply = read_reply(edit client)
-  if not reply.starts_with(start) {
+  reply.strip_prefix(start) else {
     Log.line("after {line}, expected {start}, but got {reply}")
     panic("wrong reply")
   }
+}
+
+// Each number stands for a loopback address of its own. A narrow socket has small buffers, so that
+// unread replies wait in the server and not in the kernel.
+pub fn connect_from(address: Int, is_narrow: Bool = false) -> net.Conn {
+  :ok(socket) = Sockets.open(:ipv4) else panic("no socket")
+  if is_narrow
+      and (Sockets.set_option(socket, :receive_buffer, :number(2048)) is not :done
+        or Sockets.set_option(socket, :segment_size, :number(536)) is not :done) {
+    panic("couldn't narrow a socket")
+  }
+
+  host = net.any_host("127.{1 + address / 65_536}.{address / 256 % 256}.{address % 256}")
+  if Sockets.bind(socket, host, 0) is not :done
+      or Sockets.connect(socket, "127.0.0.1", port()) is not :connected {
+    panic("couldn't connect")
+  }
+
+  socket
+}
+
+pub type Client { pub socket: net.Conn, pub connection: listener.Connection, pub greeting: Text }
+
+pub fn Client.new(address: Int, is_narrow: Bool = false) -> Client {
+  socket = connect_from(address, is_narrow)
+  var connection = listener.wrap_outgoing(socket.id(), 60s)
+  greeting = read_reply(edit connection)
+  Client { socket, connection, greeting }
+}
+
+pub fn Client.ask(edit self, line: Str, start: Str) -> ignorable Text {
+  expect_reply(edit @connection, line, start)
+}
+
+pub fn Client.tick(edit self) -> Int { @ask("status", "ok tick ").to_int() else panic("no tick") }
+
+pub fn Client.wait_for_tick(edit self, tick: Int) {
+  deadline = Clock.monotonic() + 2m
+  while @tick() < tick {
+    if Clock.monotonic() > deadline { panic("that tick never came") }
+    _ = tasks.sleep(50ms)
+  }
+}
+
+// Joins p0, p1 and so on, 100 from each address after 0. Returns the lines that resume them.
+pub fn join_crowd(count: Size) -> List<Text> {
+  var resumes = List<Text>()
+  for first in 0..count by 100 {
+    var client = Client(1 + first / 100)
+    for number in first..min(first + 100, count) {
+      resumes.push(client.ask("join p{number}", "ok joined; to return: "))
+    }
+  }
+
+  resumes
 }

@@ -3,25 +3,12 @@
 import exec
 import io
 import net
-import sockets { Sockets }
 import tasks
 import server/listener
 import ./driver { expect_reply }
 
 // If the server let all of these in, their replies would take more than its 32 MB.
 const stranger_connections = 600
-
-// The buffers are small, so that the replies wait in the server and not in the kernel.
-fn connect_narrowly() -> net.Conn {
-  :ok(socket) = Sockets.open(:ipv4) else panic("no socket")
-  if Sockets.set_option(socket, :receive_buffer, :number(2048)) is not :done
-      or Sockets.set_option(socket, :segment_size, :number(536)) is not :done
-      or Sockets.connect(socket, "127.0.0.1", driver.port()) is not :connected {
-    panic("couldn't connect")
-  }
-
-  socket
-}
 
 fn play_beside_flood(line: Str) {
   server = driver.start_server(["--width", "32", "--height", "24", "--luck", "1"], exec.Start {
@@ -37,7 +24,7 @@ fn play_beside_flood(line: Str) {
   flood = "{line}\n".repeat(50_000 / (line.size + 1))
   var strangers = List<net.Conn>()
   for _ in 0..stranger_connections {
-    stranger = connect_narrowly()
+    stranger = driver.connect_from(0, is_narrow: true)
     _ = Net.write(stranger, flood)  // It may have been turned away.
     strangers.push(stranger)
   }
