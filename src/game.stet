@@ -257,6 +257,7 @@ pub fn Game.drop(edit self, seed: Grain) -> DropId {
       and (@is_in_break()
         or (player.pouch.seeds(@flask.tick) > 0
           and every other: DropId { falling_seed(old @drops, other)?.owner != seed.owner })))
+  claim if fails { identical(self, old self) }
   claim if succeeds { falling_seed(@drops, result) == seed }
   claim if succeeds {
     if @is_in_break() {

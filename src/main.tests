@@ -706,3 +706,41 @@ test "an address has 3,000 drops for all its players, and one more changes nothi
     expect not ask("bob", "status").contains("opening")
   })
 }
+
+type Tries = Int where 0 <= it <= 4
+
+// What a drop would be told, with no limit.
+table Attempt | line: Str      | needs_name: Bool | is_counted: Bool | reply: Str {
+  opening     | "drop 1 1 0"   | true             | true             | "ok your opening seed is set for 1,1 at angle 0"
+  outside     | "drop 99 1 0"  | true             | true             | "no that square is outside the flask"
+  malformed   | "drop 1 1 360" | true             | false            | "no usage: drop X Y ANGLE"
+  nameless    | "drop 1 1 0"   | false            | false            | "no join first"
+}
+
+data Volley { attempt: Attempt, is_ann: Bool, tries: Tries, then_waits: Bool }
+
+test "a drop is refused just if its address has tried 3,000 in the last hour" (volleys: [Volley]) {
+  set_time_limit(120s)
+  with_options("--width 16 --height 16 --tick 1m --round 1 --break 10000", () => {
+    resumes = [join("ann"), join("bob")]
+    wait(2m)
+    _ = ask_all("ann", "drop 99 1 0\n".repeat(2995))
+
+    // The tries that were counted between waits. Two waits make more than an hour, and one doesn't.
+    var counted: List<Int> = [2995]
+    for number, Volley { attempt, is_ann, tries, then_waits } in volleys.first_items(8) {
+      client = "client-{number}"
+      _ = ask(client, if attempt.needs_name { resumes[Int(not is_ann)] } else { "help" })
+      for _ in 0..tries {
+        is_over = attempt.is_counted and counted.last_items(2).sum() == 3000
+        expect ask(client, attempt.line) == if is_over { too_many_drops } else { attempt.reply }
+        if attempt.is_counted and not is_over { counted[counted.size - 1] += 1 }
+      }
+
+      if then_waits {
+        wait(55m)
+        counted.push(0)
+      }
+    }
+  })
+}

@@ -88,6 +88,18 @@ fn Session.schedule(edit self, query: Query) {
 fn current_tick() -> Int { shared_state.read(Shared, game => game.tick) }
 
 fn Session.run(edit self, request: Command) -> Text {
+  // A drop reaches the game only if it was counted among its address's 3,000 an hour.
+  claim before Game.drop(_, _) {
+    not Game.drop called and any rate.spend(limit, address, count) returned is_allowed {
+      is_allowed
+        and address == old @address
+        and count == 1
+        and limit.n == 3000
+        and limit.per == 1h
+        and limit.burst is none
+    }
+  }
+
   match request {
     :join(name) => @join(name)
     :resume(name, key) => {
