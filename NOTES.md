@@ -20,6 +20,7 @@
 14. Nobody is replaced while their seed is falling, or their opening seed waits.
 15. Scouting changes nothing in the game.
 16. The points, squares, seeds and wins that a scout sees are those that my own `status` and `wins` give at that tick.
+17. A refused drop changes nothing in the game.
 
 ## Other rules that a player would notice
 - Nothing is saved, so a restart loses the names, wins and results too.
@@ -47,5 +48,8 @@
 - There's room for 10,000 players. After that, a newcomer replaces someone who holds no ground, has no opening seed waiting and hasn't dropped or set a seed for 7,200 ticks, counting breaks, or else is refused. Ground in a finished flask counts until the break ends. Fewest wins goes first, then the lowest score, then the earliest to join.
 - A replaced player's name stays in `results`, but their wins are gone. If still connected they can look, and have to join again to play.
 - One address may try 100 joins an hour, and ask 100 questions a second, with bursts of 300. Each repeat of a watch is a question. One that's over the limit is refused, and the watch goes on.
+- Every well-formed `drop` from a connection that has joined or resumed counts toward its address's 3,000 an hour, whatever the game would answer. One that's over the limit is refused at once and isn't counted. It doesn't put off lapsing, or close the connection.
+- A join or a drop counts for an hour, and for up to a minute more.
+- A seed that falls and doesn't take wasn't refused, so it does put off lapsing.
 - The server takes one connection for each 256 KB of its memory limit, if it has the file descriptors, and tells the rest that it's full. An Internet address may hold half of them, and a local one all.
 - A connection is closed after a wrong key, a line of over 256 bytes, a minute of silence partway through a line, or 30 minutes of silence without a watch. A typo doesn't close it.

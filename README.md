@@ -59,6 +59,8 @@ A reply is any number of indented lines, and then one line that begins with `ok`
 - **Follow the burner.** It mostly heads for old ground. Its wake is too warm at first, and then it's the best place for a latecomer's seed.
 - **Spend well.** You hold up to three seeds, and one grows back every 40 ticks. A seed that doesn't take is free.
 
+An address may try 3,000 drops an hour, over all its names and connections. In a full game of 10,000 players, a newcomer can replace someone who hasn't dropped for 7,200 ticks, so one address can't keep everyone out. Several addresses can still keep a game full, and so can one if the clock is slow.
+
 ## Rounds
 `--round N` sets a round's ticks, and `--break N` those between rounds. The count of ticks never restarts. With 10 and 5, ticks 1 to 10 are played, you see the break at 10 to 14 and a fresh flask at 15, and 16 to 25 are played. `--round 0` plays one endless game.
 
@@ -68,7 +70,7 @@ A reply is any number of indented lines, and then one line that begins with `ok`
 - **The next round** has a new flask, and everyone has 0 points and three seeds. The burner carries on from where it stood, and so do names, keys, wins, last drops and watches.
 
 ## What's proved
-These hold for every game, of any size. They cover what the game does with a request, and the answer that it hands to your connection. Reading your lines and sending the replies is only tested, as are the limits on an address, which can refuse a join or a question that the game would accept.
+These hold for every game, of any size. They cover what the game does with a request, and the answer that it hands to your connection. Reading your lines and sending the replies is only tested, as is the counting for an address's limits, which can refuse a join, a drop or a question that the game would accept.
 
 **Each flask**
 - A square turns solid only if it was liquid below 50 degrees, and either a seed landed on it or that same grain adjoined it.
@@ -84,6 +86,7 @@ These hold for every game, of any size. They cover what the game does with a req
 - Each played tick, a score rises by exactly the player's solid, plus each pool that touches only their solid, and neither the glass nor that tick's flame. No square counts for two players.
 - A player pays one seed if theirs takes, and otherwise nothing. One grows back every 40 played ticks, up to three.
 - A player's drop is accepted just if it's over the flask, and either it's a break, or they have a seed and none falling. The game accepts a free name if there's room, and a `resume` just if it has that name's key.
+- A drop reaches the game only if its address's limit has allowed it. One that the game refuses changes nothing in it.
 - A connection drops seeds only for a player that it has joined or resumed as. That it drops for the latest of those, and sees only that player's waiting opening seed, is only tested.
 - A tick's work always ends, and no check in it can fail, unless a count or a total overflows, which takes billions of ticks. Nothing is proved about memory. If the game needs about 80% of the server's memory limit, a tick fails, the server stops and the game is lost. Joins alone can bring that about (see REVIEWS.md).
 
@@ -110,4 +113,4 @@ The rest is only tested: that the clock keeps time, what maps, probes, lists and
 ## Where things are
 In src/, flask.stet is one tick of the physics, built from square, grain, growth, heat and burner. survey.stet finds the pools, with flood, and territory.stet has the rule that they're proved against. census.stet ranks the grains. game.stet is the shared state, with roster, keyring, pouch, falling, schedule and results, and clock.stet moves it on. counter.stet has the sums that could overflow. talk.stet serves a connection, with command, report and chart, and secrecy.stet has the proofs about keys and opening seeds.
 
-test/run.stet plays the built server with the largest flask, test/rounds.stet takes it through a break, test/unread.stet floods it while it has little memory, and test/paces.stet checks the range of every possible pace.
+test/run.stet plays the built server with the largest flask, test/rounds.stet takes it through a break, test/hoard.stet tries to keep it full, test/unread.stet floods it while it has little memory, and test/paces.stet checks the range of every possible pace.

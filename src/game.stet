@@ -170,6 +170,7 @@ pub table Refusal  | message: Str {
   name_taken       | "that name is taken"
   roster_full      | "the game is full"
   too_many_joins   | "too many players have joined from your address; try later"
+  too_many_drops   | "too many drops from your address; try later"
   too_many_queries | "too many questions from your address; slow down"
   wrong_key        | "that name and key don't match"
   not_joined       | "join first"

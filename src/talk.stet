@@ -19,6 +19,9 @@ const ticks_per_frame = 4
 // Each name comes with seeds, and takes a place on the roster.
 const joins: rate.Rate = rate.Rate { name: "joins", n: 100, per: 1h }
 
+// A drop puts off lapsing, so without this one address could keep a whole roster's names in play.
+const drops: rate.Rate = rate.Rate { name: "drops", n: 3000, per: 1h }
+
 // Maps share the clock's core, so a flood of them would slow the game for everyone.
 const queries: rate.Rate = rate.Rate { name: "queries", n: 100, burst: 300 }
 
@@ -90,7 +93,7 @@ fn current_tick() -> Int { shared_state.read(Shared, game => game.tick) }
 fn Session.run(edit self, request: Command) -> Text {
   // A drop reaches the game only if it was counted among its address's 3,000 an hour.
   claim before Game.drop(_, _) {
-    not Game.drop called and any rate.spend(limit, address, count) returned is_allowed {
+    any rate.spend(limit, address, count) returned is_allowed {
       is_allowed
         and address == old @address
         and count == 1
@@ -106,8 +109,11 @@ fn Session.run(edit self, request: Command) -> Text {
       @player = shared_state.read(Shared, game => game.resume(name, key))
       ok("welcome back, {name}")
     }
-    :drop(origin, angle) =>
-      drop(Grain { owner: @player else fail Refusal.not_joined, origin, angle })
+    :drop(origin, angle) => {
+      owner = @player else fail Refusal.not_joined
+      if not rate.spend(drops, @address, 1) { fail Refusal.too_many_drops }
+      drop(Grain { owner, origin, angle })
+    }
     :help => ok("help", command.help_lines())
     :show(query) => @answer(query)
     :watch(query) => {
