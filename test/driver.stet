@@ -1,5 +1,6 @@
 // What the scripts share: starting the built server, and talking to it.
 import exec
+import io
 import net
 import settings
 import sockets { Sockets }
@@ -8,18 +9,53 @@ import server/listener
 
 pub fn port() -> net.Port { settings.port("PORT") else panic("PORT isn't set") }
 
-// Returns once the server is listening.
-pub fn start_server(
-  flags: [Text],
-  start: exec.Start = exec.Start { error: :inherit },
-) -> exec.Child {
+// Returns the server, and whether it has printed that it's listening.
+fn launch(flags: [Text], start: exec.Start) -> (exec.Child, Bool) {
   program = Env.get("PROGRAM") else panic("PROGRAM isn't set")
   address: List<Text> = ["--listen", "127.0.0.1:{port()}"]
   command = exec.any_program(program, address + flags)
   :started(server) =
     exec.start(command, exec.Start { ..start, output: :pipe }) else panic("the server didn't start")
-  if Exec.stream(server, :output)?.next() is none { panic("the server didn't start") }
+  is_listening = Exec.stream(server, :output)?.next() is not none
+  (server, is_listening)
+}
+
+// Returns once the server is listening.
+pub fn start_server(
+  flags: [Text],
+  start: exec.Start = exec.Start { error: :inherit },
+) -> exec.Child {
+  (server, is_listening) = launch(flags, start)
+  if not is_listening { panic("the server didn't start") }
   server
+}
+
+pub fn with_memory(megabytes: Int) -> exec.Start {
+  exec.Start {
+    error: :file("server.log", :truncate),
+    settings: [exec.any_env("STET_MEMORY", "{megabytes}M")],
+  }
+}
+
+// Returns the megabytes that the server asks for as it refuses to start, or none if it starts.
+fn memory_asked_for(flags: [Text], megabytes: Int) -> Int? {
+  (server, is_listening) = launch(flags, with_memory(megabytes))
+  if is_listening {
+    stop_server(server)
+    return none
+  }
+
+  if exec.wait_for_end(server) is not :exited(1) { panic("the server didn't exit with 1") }
+  log = io.read_text("server.log")
+  rest = log.strip_prefix("not enough memory for this flask; set STET_MEMORY to ")
+  rest?.strip_suffix("M or more\n")?.to_int() else panic("the server didn't ask for memory")
+}
+
+// The fewest megabytes that the server starts with. Stet allows no limit under 16.
+pub fn least_memory(flags: [Text]) -> Int {
+  least = memory_asked_for(flags, 16) else return 16
+  if memory_asked_for(flags, least - 1) != least { panic("the server starts with less") }
+  least
 }
 
 pub fn stop_server(server: exec.Child) {

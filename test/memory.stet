@@ -1,0 +1,65 @@
+// Runs the built server with the least memory that it starts with, while strangers try to use it
+// all up.
+import io
+import ./driver { Client }
+
+// The ticks are still rising, and a drop gets the game's usual answer.
+fn plays_on(edit ann: Client, place: Str) {
+  ann.wait_for_tick(ann.tick() + 2)
+  ann.ask("drop {place}", "ok your seed took")
+}
+
+fn visit_from_many_addresses() {
+  for address in 1000..131_000 {
+    var stranger = Client(address)
+    stranger.ask("join ann", "no ")
+  }
+}
+
+// Takes all the connections that are left, and leaves a flood of replies unread on each.
+fn fill_connections() -> List<Client> {
+  var strangers = List<Client>()
+  loop {
+    var stranger = Client(500, is_narrow: true)
+    if stranger.greeting == "no the server is full" { break }
+    stranger.ask("help", "ok help")
+    strangers.push(stranger)
+  }
+
+  for stranger in strangers { _ = Net.write(stranger.socket, "help\n".repeat(10_000)) }
+
+  strangers
+}
+
+fn besiege(flags: [Text]) {
+  server = driver.start_server(flags, driver.with_memory(driver.least_memory(flags)))
+  var ann = Client(0)
+  ann.ask("join ann", "ok joined")
+  plays_on(edit ann, "5 5 0")
+
+  _ = driver.join_crowd(9999)
+  ann.ask("join p9999", "no the game is full")
+  plays_on(edit ann, "60 5 0")
+
+  visit_from_many_addresses()
+  plays_on(edit ann, "120 5 0")
+
+  strangers = fill_connections()
+  ann.wait_for_tick(45)  // A seed has grown back by then.
+  plays_on(edit ann, "180 5 0")
+  if strangers.size + 1 < 100 { panic("there wasn't room for 100 connections") }
+
+  driver.stop_server(server)
+  if io.read_text("server.log").contains("task stopped") { panic("a connection was stopped") }
+}
+
+fn main() {
+  default_flask: List<Text> = ["--luck", "1", "--tick", "100ms"]
+  largest_flask = default_flask + ["--width", "1000", "--height", "1000"]
+  besiege(default_flask)
+  besiege(largest_flask)
+  if driver.least_memory(default_flask) > 64 { panic("the default flask needs too much") }
+  if not 64 < driver.least_memory(largest_flask) <= 256 {
+    panic("the largest needs a wrong amount")
+  }
+}
