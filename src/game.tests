@@ -1,3 +1,5 @@
+import bytes
+import random
 import ./grain { Angle }
 import ./report
 
@@ -295,4 +297,28 @@ test "rounds agree with a plain model" (
       }
     }
   }
+}
+
+type Percent = Int where 0 <= it <= 100
+
+// With 100 and 0 the flask is a chessboard, which has the most pools. With 100 and 100, every
+// square is a grain.
+test "what's kept of a flask takes 78 bytes a square at most, however crowded it is" (
+  on_dark: Percent,
+  on_light: Percent,
+  luck: u8,
+) {
+  grid = Grid { width: 36, height: 36 }
+  var game = Game(grid, luck), rng = random.new(luck)
+  for at in 0..grid.area() {
+    origin = grid.spot(at)
+    chance = if (origin.x + origin.y) % 2 == 0 { on_dark } else { on_light }
+    if rng.below(100) < chance {
+      _ = game.drop(Grain { owner: game.join("p{at}", "key"), origin, angle: 0 })
+    }
+  }
+
+  game.advance()
+  kept = bytes.memory_size((game.flask, game.survey, game.grains)) else panic("it has no size")
+  expect kept <= 78 * grid.area()
 }

@@ -134,3 +134,19 @@ pub fn join_crowd(count: Size) -> List<Text> {
 
   resumes
 }
+
+// Takes all the connections that are left, with narrow sockets.
+pub fn fill_connections() -> List<Client> {
+  var strangers = List<Client>()
+  loop {
+    var stranger = Client(500, is_narrow: true)
+    if stranger.greeting == "no the server is full" { return strangers }
+    stranger.ask("help", "ok help")  // A newcomer can take the place of one that has sent nothing.
+    strangers.push(stranger)
+  }
+}
+
+// At its limit, the server stops whichever connection next needs memory, which may be a player's.
+pub fn expect_nothing_stopped() {
+  if io.read_text("server.log").contains("stopped") { panic("a connection was stopped") }
+}

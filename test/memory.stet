@@ -1,6 +1,5 @@
 // Runs the built server with the least memory that it starts with, while strangers try to use it
 // all up.
-import io
 import ./driver { Client }
 
 // The ticks are still rising, and a drop gets the game's usual answer.
@@ -16,21 +15,6 @@ fn visit_from_many_addresses() {
   }
 }
 
-// Takes all the connections that are left, and leaves a flood of replies unread on each.
-fn fill_connections() -> List<Client> {
-  var strangers = List<Client>()
-  loop {
-    var stranger = Client(500, is_narrow: true)
-    if stranger.greeting == "no the server is full" { break }
-    stranger.ask("help", "ok help")
-    strangers.push(stranger)
-  }
-
-  for stranger in strangers { _ = Net.write(stranger.socket, "help\n".repeat(10_000)) }
-
-  strangers
-}
-
 fn besiege(flags: [Text]) {
   server = driver.start_server(flags, driver.with_memory(driver.least_memory(flags)))
   var ann = Client(0)
@@ -44,13 +28,14 @@ fn besiege(flags: [Text]) {
   visit_from_many_addresses()
   plays_on(edit ann, "120 5 0")
 
-  strangers = fill_connections()
+  strangers = driver.fill_connections()
+  for stranger in strangers { _ = Net.write(stranger.socket, "help\n".repeat(10_000)) }
   ann.wait_for_tick(45)  // A seed has grown back by then.
   plays_on(edit ann, "180 5 0")
   if strangers.size + 1 < 100 { panic("there wasn't room for 100 connections") }
 
   driver.stop_server(server)
-  if io.read_text("server.log").contains("task stopped") { panic("a connection was stopped") }
+  driver.expect_nothing_stopped()
 }
 
 fn main() {
