@@ -9,7 +9,7 @@ test "grains are listed by area" {
   late = Grain { ..early, origin: Spot { x: 1, y: 1 } }
   var flask = Flask(Grid { width: 16, height: 16 }).next([early], far_flame)
   for _ in 0..3 { flask = flask.next([], far_flame) }
-  expect rank_grains(flask.next([late], far_flame), roster)
+  expect rank_grains(flask.next([late], far_flame), roster).leaders
     == [GrainArea { grain: early, area: 5 }, GrainArea { grain: late, area: 1 }]
 }
 

@@ -132,7 +132,7 @@ fn owner_mark(game: Game, spot: Spot, viewer: PlayerId?) -> u8 {
 fn grain_mark(game: Game, spot: Spot) -> u8 {
   grain = game.flask.at(spot).grain()
     else return if game.pool_at(spot) is none { blank } else { 'o' }
-  largest = game.grains.first_items(grain_marks.size)
+  largest = game.grains.leaders
   if largest.find_where(entry => entry.grain == grain) is some(at) { grain_marks[at] } else { '%' }
 }
 

@@ -2,14 +2,14 @@
 import ./burner { Flame }
 import ./flask { Flask }
 import ./grain { PlayerId }
-import ./grid { Side, Spot, sides_lead_to_neighbors }
+import ./grid { Area, Side, Spot, sides_lead_to_neighbors }
 import ./territory { Enclosure, is_in_pool_of, is_sheltered, owner_at, owns_solid }
 
 // A connected body of liquid. It's a trapped pool unless it touches the glass or the flame. Without
 // the flame's exception, melted ground would go on scoring for whoever surrounds it.
 pub data Body {
   start: Spot,  // its first square in reading order
-  area: Size,
+  area: Area,
   is_trapped: Bool,
   holder: PlayerId?,  // the owner of all the solid around a trapped pool, if there's just one
 }

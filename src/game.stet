@@ -5,14 +5,14 @@ import ./census { GrainArea, rank_grains }
 import ./counter
 import ./falling { Drop, DropId, Drops, are_payable, falling_ids, falling_seed, has_seed_falling }
 import ./flask { Flask, Landing }
-import ./flood { Body }
 import ./grain { Grain, PlayerId }
 import ./grid { Grid, Spot }
 import ./keyring { Keyring }
 import ./results { Results }
 import ./roster { Name, Player, Roster }
 import ./schedule { Schedule, Stage, no_rounds }
-import ./survey { Survey }
+import ./shortlist { Shortlist }
+import ./survey { Pool, Survey }
 import ./territory { ground_held, owns_solid }
 
 pub shared port Shared = SharedState<Game>
@@ -23,7 +23,7 @@ pub type Game {
   pub readonly tick: Size = 0,
   pub readonly flask: Frozen<Flask>,
   pub readonly survey: Frozen<Survey>,
-  pub readonly grains: Frozen<List<GrainArea>> = Frozen.of([]),
+  pub readonly grains: Frozen<Shortlist<GrainArea>> = Frozen.of(Shortlist {}),
   pub readonly burner: Burner,
   pub readonly roster: Roster = Roster(),
   pub readonly results: Results = Results(),
@@ -113,7 +113,7 @@ spec fn Game.has_rested_from(self, before: Game) -> Bool {
     } else {
       identical(@flask.value, Flask(before.flask.grid, @tick))
         and @flask.is_fresh()
-        and @grains.is_empty()
+        and @grains.value == Shortlist {}
         and @roster.is_reset_from(before.roster)
     }
 }
@@ -187,7 +187,7 @@ pub fn Game.check_inside(self, spot: Spot) {
   if not @flask.grid.has(spot) { fail Refusal.outside_flask }
 }
 
-pub fn Game.pool_at(self, spot: Spot) -> Body? { @survey.pool_at(@flask.grid.index(spot)) }
+pub fn Game.pool_at(self, spot: Spot) -> Pool? { @survey.pool_at(@flask.grid.index(spot)) }
 
 pub fn Game.join(edit self, name: Name, key: Str) -> PlayerId {
   claim if not (old @roster).has_name(name) and not (old @roster).is_full() { succeeds }
@@ -446,6 +446,6 @@ fn Game.rest(edit self) {
 
   @flask = Frozen.of(Flask(@flask.grid, @tick))
   @survey = Frozen.of(Survey(@flask.value, @burner.flame))
-  @grains = Frozen.of([])
+  @grains = Frozen.of(Shortlist {})
   @roster.start_round()
 }

@@ -2,6 +2,7 @@ import bytes
 import random
 import ./grain { Angle }
 import ./report
+import ./flood
 
 const small: Grid = Grid { width: 16, height: 16 }
 
@@ -37,6 +38,7 @@ data Account { id: PlayerId, credit: Int = 120, score: Int = 0, falling: (DropId
 
 fn advance_both(edit game: Game, edit accounts: List<Account>) {
   game.advance()
+  (bodies, _) = flood.find_bodies(game.flask.value, game.burner.flame)
   for edit account in accounts {
     account.credit = min(account.credit + 1, 120)
     if account.falling.take() is some((id, seed)) {
@@ -48,7 +50,7 @@ fn advance_both(edit game: Game, edit accounts: List<Account>) {
     }
 
     solid = game.flask.squares.count(square => square.grain()?.owner == account.id)
-    pooled = game.survey.pools.filter(pool => pool.holder == account.id).sum(pool => pool.area)
+    pooled = bodies.filter(body => body.holder == account.id).sum(pool => pool.area)
     account.score += solid + pooled
     expect game.player(account.id).score == account.score
     expect account.credit >= 0 and game.seeds_left(account.id) == account.credit / 40
@@ -150,7 +152,7 @@ test "a break keeps everything as it ended, and the next round keeps none of it"
   expect game.player(ann) == ended.player(ann) and game.seeds_left(ann) == ended.seeds_left(ann)
 
   game.advance()
-  expect game.flask.squares == Flask(small).squares and game.grains.is_empty()
+  expect game.flask.squares == Flask(small).squares and game.grains.value == Shortlist {}
   expect game.burner.flame == ended.burner.flame and game.burner.goal == ended.burner.goal
   expect game.player(ann).score == 0 and game.seeds_left(ann) == 3
   expect game.resume("ann", "key") == ann
@@ -299,6 +301,8 @@ test "rounds agree with a plain model" (
   }
 }
 
+fn size_of<T: Owned>(value: T) -> Int { bytes.memory_size(value) else panic("it has no size") }
+
 type Percent = Int where 0 <= it <= 100
 
 // With 100 and 0 the flask is a chessboard, which has the most pools. With 100 and 100, every
@@ -308,7 +312,7 @@ test "what's kept of a flask takes 78 bytes a square at most, however crowded it
   on_light: Percent,
   luck: u8,
 ) {
-  grid = Grid { width: 36, height: 36 }
+  grid = Grid { width: 64, height: 32 }  // Its lists fill whole pages, so they aren't rounded up.
   var game = Game(grid, luck), rng = random.new(luck)
   for at in 0..grid.area() {
     origin = grid.spot(at)
@@ -319,6 +323,7 @@ test "what's kept of a flask takes 78 bytes a square at most, however crowded it
   }
 
   game.advance()
-  kept = bytes.memory_size((game.flask, game.survey, game.grains)) else panic("it has no size")
-  expect kept <= 78 * grid.area()
+  kept = size_of((game.flask, game.survey, game.grains))
+  for_players = size_of(game.survey.territories)  // The roster's limit bounds this.
+  expect kept - for_players <= 78 * grid.area()
 }

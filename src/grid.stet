@@ -4,6 +4,7 @@ pub const max_length = 1000
 pub const max_area = max_length * max_length
 
 pub type Length = Int where 16 <= it <= max_length
+pub type Area = Int where 0 <= it <= max_area
 pub type Coordinate = Int where 0 <= it < max_length
 
 // x runs east and y runs south, as on a printed map.

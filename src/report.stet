@@ -2,12 +2,12 @@
 import ./chart { Focus, Layer, grain_marks }
 import ./command { Query }
 import ./flask { Landing }
-import ./flood { Body }
 import ./game { Game, Refusal }
 import ./grain { Grain, PlayerId }
 import ./grid { Spot }
 import ./results { RoundResult }
 import ./square { degree, freezing_point }
+import ./survey { Pool }
 
 const max_listed = 20
 
@@ -85,7 +85,7 @@ fn describe_grain(game: Game, grain: Grain) -> Text {
   "{game.player(grain.owner).name}'s grain from {grain.origin} at angle {grain.angle}"
 }
 
-fn describe_pool(game: Game, pool: Body) -> Text {
+fn describe_pool(game: Game, pool: Pool) -> Text {
   holder = if pool.holder is some(id) { game.player(id).name } else { "rival players" }
   "{squares(pool.area)}, trapped by {holder}"
 }
@@ -93,19 +93,20 @@ fn describe_pool(game: Game, pool: Body) -> Text {
 fn squares(count: Int) -> Text { count.with_noun("square", "squares") }
 
 fn grains(game: Game) -> Text {
-  all = game.grains
   var lines = List<Text>()
-  for at, entry in all.first_items(grain_marks.size) {
+  for at, entry in game.grains.leaders {
     lines.push("{Char(grain_marks[at])} {describe_grain(game, entry.grain)}: {squares(entry.area)}")
   }
 
-  ok(all.size.with_noun("grain", "grains"), lines)
+  ok(game.grains.total.with_noun("grain", "grains"), lines)
 }
 
 fn pools(game: Game) -> Text {
-  all = game.survey.pools
-  lines = all.first_items(max_listed).map(pool => "at {pool.start}: {describe_pool(game, pool)}")
-  ok(all.size.with_noun("pool", "pools"), lines)
+  lines = game.survey.pools.leaders.map(body => {
+    "at {body.start}: {describe_pool(game, Pool { area: body.area, holder: body.holder })}"
+  })
+
+  ok(game.survey.pools.total.with_noun("pool", "pools"), lines)
 }
 
 // Lists the leaders, and the viewer too, however far behind.

@@ -3,6 +3,7 @@ import ./grain { Angle }
 import ./grid { Coordinate, Grid }
 import ./roster { Name }
 import ./schedule { Schedule }
+import ./flood
 
 fn Game.enter(edit self, name: Name) -> PlayerId { @join(name, "key") }
 

@@ -3,12 +3,16 @@ import ./burner { Flame }
 import ./flask { Flask }
 import ./flood { Body, find_bodies, is_right_holder }
 import ./grain { PlayerId }
+import ./shortlist { Shortlist }
 import ./territory { Enclosure, ground_held, holds, is_undisputed, owner_at, owns_solid }
 
+pub data Pool { area: Size, holder: PlayerId? }
+
+// Its size doesn't depend on how many pools there are, which the budget for memory relies on.
 pub type Survey {
-  bodies: List<Body>,
-  body_numbers: List<Size?>,       // for each square
-  pub readonly pools: List<Body>,  // the largest first
+  holders: List<PlayerId?>,             // for each square
+  pool_areas: List<u32>,                // for each square, with 0 outside a trapped pool
+  pub readonly pools: Shortlist<Body>,  // the largest first, and then in reading order
   pub readonly territories: Map<PlayerId, Int>,
 }
 
@@ -42,14 +46,19 @@ pub fn Survey.new(flask: Flask, flame: Flame) -> Survey {
     holders_are_right(flask, flame, holders, player)
   }
 
-  pools = bodies.filter(body => body.is_trapped).sorted_by(pool => -pool.area)
-  Survey { bodies, body_numbers, pools, territories: tally(holders) }
+  pool_areas = body_numbers.map(given => {
+    if given is some(number) and bodies[number].is_trapped { u32(bodies[number].area) } else { 0 }
+  })
+
+  var trapped = take bodies
+  trapped.retain(body => body.is_trapped)
+  pools = shortlist.rank(trapped, pool => pool, (a, b) => a.area > b.area)
+  Survey { territories: tally(holders), holders, pool_areas, pools }
 }
 
 // Returns none for solid, and for open liquid.
-pub fn Survey.pool_at(self, at: Size) -> Body? {
-  body = @bodies[try @body_numbers[at]]
-  if body.is_trapped { body } else { none }
+pub fn Survey.pool_at(self, at: Size) -> Pool? {
+  if @pool_areas[at] > 0 { Pool { area: @pool_areas[at], holder: @holders[at] } } else { none }
 }
 
 pub fn Survey.territory(self, player: PlayerId) -> Int { @territories.get(player) else 0 }

@@ -28,7 +28,7 @@ test "a pool counts for the player who surrounds it, even with gaps at the corne
     ".......22.",
   ]))
 
-  expect survey.pools == [
+  expect survey.pools.leaders == [
     Body { start: Spot { x: 7, y: 1 }, area: 4, is_trapped: true, holder: none },
     Body { start: Spot { x: 1, y: 1 }, area: 2, is_trapped: true, holder: 1 },
   ]
@@ -39,7 +39,7 @@ test "a pool counts for the player who surrounds it, even with gaps at the corne
 
 test "liquid that touches the glass isn't trapped" {
   survey = surveyed(drawn(["..1", "11."]))
-  expect survey.pools.is_empty()
+  expect survey.pools.leaders.is_empty()
   expect survey.territory(1) == 3
 }
 
@@ -48,13 +48,13 @@ test "liquid that the flame touches is free, whoever surrounds it" {
   expect surveyed(flask).territory(1) == 8 + 3
 
   survey = Survey(flask, Flame { center: Spot { x: 4, y: 1 }, radius: 1 })
-  expect survey.pools.is_empty()
+  expect survey.pools.leaders.is_empty()
   expect survey.territory(1) == 8
 }
 
 test "a rival's seed in a pool spoils it" {
   survey = surveyed(drawn([".111.", "1.2.1", "1...1", ".111."]))
-  expect survey.pools.map(pool => (pool.area, pool.holder)) == [(5, none)]
+  expect survey.pools.leaders.map(pool => (pool.area, pool.holder)) == [(5, none)]
 }
 
 // The marks that can be reached from a square through liquid, with '#' for the glass.
