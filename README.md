@@ -7,6 +7,17 @@ A territory contest between growing crystals, served over TCP to any line-by-lin
 
 `--help` lists the other options: the flask's size (360 by 240, and at most 1000 by 1000), the time between ticks (500ms), the ticks in a round (2400) and in a break (60), and a number that fixes the burner's luck. The game is kept in memory, and lasts until the server stops.
 
+## Memory
+The server's memory limit is `STET_MEMORY`, as in `STET_MEMORY=64M`, or else the container's or the machine's.
+
+| Flask | Least memory |
+|-|-|
+| 16 by 16 | 46M |
+| 360 by 240, the default | 63M |
+| 1000 by 1000, the largest | 244M |
+
+That leaves room for 10,000 players, 100 connections and the most crowded flask, whatever clients send. With less, the server doesn't start: it says how much to set, and exits with 1. More memory goes to more connections, about three for each megabyte. In a flood from very many addresses (over 1,000 with the least memory), an address's limits may be applied early.
+
 ## Playing
 Connect with `nc 127.0.0.1 7000`, and try:
 
@@ -53,7 +64,7 @@ After half a minute, you'll see something like this:
 
 A reply is any number of indented lines, and then one line that begins with `ok` or `no`.
 
-- **Aim.** A crystal has four fast arms at right angles, the first along your angle. Between them it creeps.
+- **Aim.** A crystal has four fast arms at right angles, the first along your angle. Between them it creeps. The angle also decides how much it grows, and some are much weaker: alone for 300 ticks, a seed at 11 degrees grew to 1,969 squares, and one at 36 to 4,421.
 - **Mind the heat.** The flask stands in a bath at 20 degrees. Liquid freezes only below 50, and more slowly the warmer it is. Each square that freezes releases 60 degrees, which spreads and can stall any tip nearby, yours or a rival's.
 - **Hold ground.** Each tick, you get a point for each square of your solid, and of the pools that you alone have cut off from the glass and the burner.
 - **Follow the burner.** It mostly heads for old ground. Its wake is too warm at first, and then it's the best place for a latecomer's seed.
@@ -88,7 +99,8 @@ These hold for every game, of any size. They cover what the game does with a req
 - A player's drop is accepted just if it's over the flask, and either it's a break, or they have a seed and none falling. The game accepts a free name if there's room, and a `resume` just if it has that name's key.
 - A drop reaches the game only if its address's limit has allowed it. One that the game refuses changes nothing in it.
 - A connection drops seeds only for a player that it has joined or resumed as. That it drops for the latest of those, and sees only that player's waiting opening seed, is only tested.
-- A tick's work always ends, and no check in it can fail, unless a count or a total overflows, which takes billions of ticks. Nothing is proved about memory. If the game needs about 80% of the server's memory limit, a tick fails, the server stops and the game is lost. Joins alone can bring that about (see REVIEWS.md).
+- A tick's work always ends, and no check in it can fail, unless a count or a total overflows, which takes billions of ticks.
+- The budget for memory fits in three quarters of the limit, has at least 100 connections, and asks for no more than 64M for the default flask, or 256M for any. Its sizes are measured, so that the server stays within it is only tested.
 
 **Rounds**
 - Rounds and breaks begin and end at the ticks that their lengths give. Reading those from the options is only tested.
@@ -111,6 +123,8 @@ These hold for every game, of any size. They cover what the game does with a req
 The rest is only tested: that the clock keeps time, what maps, probes, lists and `status` show, and clients that act at once. Outside a tick, overflow and indexes are checked at run time, and a failed check ends just that connection.
 
 ## Where things are
-In src/, flask.stet is one tick of the physics, built from square, grain, growth, heat and burner. survey.stet finds the pools, with flood, and territory.stet has the rule that they're proved against. census.stet ranks the grains. game.stet is the shared state, with roster, keyring, pouch, falling, schedule and results, and clock.stet moves it on. counter.stet has the sums that could overflow. talk.stet serves a connection, with command, report and chart, and secrecy.stet has the proofs about keys and opening seeds.
+In src/, flask.stet is one tick of the physics, built from square, grain, growth, heat and burner. survey.stet finds the pools, with flood, and territory.stet has the rule that they're proved against. census.stet ranks the grains. game.stet is the shared state, with roster, keyring, pouch, falling, schedule and results, and clock.stet moves it on. counter.stet has the sums that could overflow. budget.stet shares out the memory, and shortlist.stet keeps a ranking's first 20. talk.stet serves a connection, with command, report and chart, and secrecy.stet has the proofs about keys and opening seeds.
 
-test/run.stet plays the built server with the largest flask, test/rounds.stet takes it through a break, test/hoard.stet tries to keep it full, test/unread.stet floods it while it has little memory, and test/paces.stet checks the range of every possible pace.
+test/run.stet plays the built server with the largest flask, test/rounds.stet takes it through a break, test/hoard.stet tries to keep it full, test/mixes.stet and test/unread.stet flood it while it has its least memory, and test/paces.stet checks the range of every possible pace.
+
+slow/memory.stet floods it from 130,000 addresses, which takes too long for the gate. Run it from an empty folder, with the built server's path in `PROGRAM` and a free port in `PORT`.

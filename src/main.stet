@@ -1,8 +1,10 @@
 // Seeds in the Flask: a territory contest between growing crystals, played over TCP.
 import cli
 import net
+import runtime
 import tasks
 import server/listener
+import ./budget { least_megabytes, plan }
 import ./clock
 import ./game { Game, Shared }
 import ./grid { Grid, Length }
@@ -37,14 +39,22 @@ fn main() {
   Options { listen: address, width, height, tick, luck, round_ticks, break_ticks } =
     cli.read<Options>("flask")
   grid = Grid { width, height }
+  limit = runtime.read(:memory_limit) else Size.max_items()  // A test has no limit.
+  budget = plan(grid, limit) else {
+    Log.line(
+      "not enough memory for this flask; set STET_MEMORY to {least_megabytes(grid)}M or more"
+    )
+    tasks.quit(1)
+  }
+
   schedule = Schedule { round_ticks, break_ticks }
   with Shared = game.share(Game(grid, luck else Random.below(1 << 62), schedule)) {
     has_listened = listener.serve(
       address.host,
       address.port,
-      talk.options,
+      talk.options(budget),
       port => Console.line("listening on {address.line_with_port(port)}"),
-      connection => talk.handle_connection(edit connection),
+      connection => talk.handle_connection(edit connection, budget),
       talk.send_goodbye,
       background: () => clock.run(tick),
     )

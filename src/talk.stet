@@ -5,6 +5,7 @@ import shared_state
 import tasks
 import server/listener
 import server/rate
+import ./budget { Budget }
 import ./clock { ticked }
 import ./command { BadCommand, Command, Query }
 import ./falling { DropId }
@@ -15,6 +16,7 @@ import ./roster { Name }
 
 const max_line_size = 256
 const ticks_per_frame = 4
+const idle_timeout = 30m  // Crystals are slow, so players may sit back for a while.
 
 // Each name comes with seeds, and takes a place on the roster.
 const joins: rate.Rate = rate.Rate { name: "joins", n: 100, per: 1h }
@@ -25,27 +27,32 @@ const drops: rate.Rate = rate.Rate { name: "drops", n: 3000, per: 1h }
 // Maps share the clock's core, so a flood of them would slow the game for everyone.
 const queries: rate.Rate = rate.Rate { name: "queries", n: 100, burst: 300 }
 
-pub const options: listener.Options = listener.Options {
-  idle_timeout: 30m,  // Crystals are slow, so players may sit back for a while.
-  read_timeout: 1m,
-  shutdown_timeout: 4s,
-  files_per_connection: 0,
-  memory_per_connection: 128 << 10,  // A client that doesn't read has 64 KB of replies held for it.
-  limits: tasks.Limits { cpu: :per_slice(10s), memory: 4 << 20 },
+pub fn options(budget: Budget) -> listener.Options {
+  listener.Options {
+    idle_timeout,
+    read_timeout: 1m,
+    shutdown_timeout: 4s,
+    files_per_connection: 0,
+
+    // The listener divides half of the limit by this. With `max_connections`, it would no longer
+    // keep a few spare places for new addresses.
+    memory_per_connection: budget.limit / 2 / budget.connections,
+    limits: tasks.Limits { cpu: :per_slice(10s), memory: 4 << 20 },
+  }
 }
 
 data Watch { query: Query, due_tick: Int }
 
-type Session { address: Text, player: PlayerId? = none, watch: Watch? = none }
+type Session { address: Text, budget: Budget, player: PlayerId? = none, watch: Watch? = none }
 
-pub fn handle_connection(edit connection: listener.Connection) {
+pub fn handle_connection(edit connection: listener.Connection, budget: Budget) {
   // A connection drops seeds only for a player whom it has joined as, or whose key it has given.
   claim before Game.drop(_, seed) {
     (any Game.join(_, _, _) returned id { id == seed.owner })
       or any Game.resume(_, _, _) returned id { id == seed.owner }
   }
 
-  var session = Session { address: "{connection.source()}" }
+  var session = Session { address: "{connection.source()}", budget }
   connection.send(ok("welcome to Seeds in the Flask; try help"))
   loop {
     request = session.next_request(edit connection) catch BadCommand { hint } {
@@ -75,7 +82,7 @@ fn Session.next_request(edit self, edit connection: listener.Connection) -> Comm
         return :show(watch.query)
       }
     } else {
-      connection.idle_timeout = options.idle_timeout
+      connection.idle_timeout = idle_timeout
       connection.read_line(max_line_size)
     }
 
@@ -111,7 +118,7 @@ fn Session.run(edit self, request: Command) -> Text {
     }
     :drop(origin, angle) => {
       owner = @player else fail Refusal.not_joined
-      if not rate.spend(drops, @address, 1) { fail Refusal.too_many_drops }
+      if not @spend(drops) { fail Refusal.too_many_drops }
       drop(Grain { owner, origin, angle })
     }
     :help => ok("help", command.help_lines())
@@ -125,13 +132,18 @@ fn Session.run(edit self, request: Command) -> Text {
   }
 }
 
+// Addresses beyond the budget's number share their counts, so they may reach a limit early.
+fn Session.spend(self, limit: rate.Rate) -> Bool {
+  rate.spend(rate.Rate { ..limit, max_keys: @budget.addresses }, @address, 1)
+}
+
 fn Session.answer(self, query: Query) -> Text {
-  if not rate.spend(queries, @address, 1) { fail Refusal.too_many_queries }
+  if not @spend(queries) { fail Refusal.too_many_queries }
   shared_state.read(Shared, game => report.answer(game, query, @player))
 }
 
 fn Session.join(edit self, name: Name) -> Text {
-  if not rate.spend(joins, @address, 1) { fail Refusal.too_many_joins }
+  if not @spend(joins) { fail Refusal.too_many_joins }
   key = codec.hex(Random.bytes(16))
   @player = shared_state.change(Shared, (game, _) => game.join(name, key))
   ok("joined; to return: resume {name} {key}")

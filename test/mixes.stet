@@ -24,7 +24,7 @@ fn withstand(width: Int, height: Int, edit rng: random.Rng) {
     for _ in 0..3 { stranger.ask(lines[rng.below(lines.size)], "") }
   }
 
-  strangers = driver.fill_connections()
+  var strangers = driver.fill_connections()
   for stranger in strangers {
     line = heavy_lines[rng.below(heavy_lines.size)]
     _ = Net.write(stranger.socket, "{line}\n" + "help\n".repeat(rng.below(10_000)))
@@ -35,6 +35,7 @@ fn withstand(width: Int, height: Int, edit rng: random.Rng) {
   for line in heavy_lines { ann.ask(line, "ok") }
   if strangers.size + 1 < 100 { panic("there wasn't room for 100 connections") }
 
+  strangers.clear()
   driver.stop_server(server)
   driver.expect_nothing_stopped()
 }

@@ -1,20 +1,16 @@
 // Runs the built server with little memory, while a stranger sends lines on many connections and
 // reads no reply. The server has to turn the stranger away before its memory runs out.
-import exec
-import io
 import net
 import tasks
 import server/listener
 import ./driver { expect_reply }
 
-// If the server let all of these in, their replies would take more than its 32 MB.
+// If the server let all of these in, their replies would take more memory than it has.
 const stranger_connections = 600
 
 fn play_beside_flood(line: Str) {
-  server = driver.start_server(["--width", "32", "--height", "24", "--luck", "1"], exec.Start {
-    error: :file("server.log", :truncate),
-    settings: [exec.EnvVar { name: "STET_MEMORY", value: "32M" }],
-  })
+  flags: List<Text> = ["--width", "32", "--height", "24", "--luck", "1"]
+  server = driver.start_server(flags, driver.with_memory(driver.least_memory(flags)))
 
   socket = net.connect("127.0.0.1", driver.port())
   var player = listener.wrap_outgoing(socket.id(), 60s)
@@ -35,12 +31,7 @@ fn play_beside_flood(line: Str) {
 
   strangers.clear()
   driver.stop_server(server)
-
-  // At its limit, the server stops whichever connection next needs memory, which may be a player's.
-  if io.read_text("server.log").contains("task stopped") {
-    Log.line("a flood of {line} used up the server's memory")
-    panic("a connection was stopped")
-  }
+  driver.expect_nothing_stopped()
 }
 
 // Replies come about in different ways: from help, a typo, a question, a watch or a change.

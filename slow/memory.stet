@@ -1,11 +1,16 @@
 // Runs the built server with the least memory that it starts with, while strangers try to use it
 // all up.
-import ./driver { Client }
+import ../test/driver { Client }
 
-// The ticks are still rising, and a drop gets the game's usual answer.
+// The ticks are still rising, and a seed lands. On a slow machine, a crystal or the burner may have
+// reached its square by then.
 fn plays_on(edit ann: Client, place: Str) {
   ann.wait_for_tick(ann.tick() + 2)
-  ann.ask("drop {place}", "ok your seed took")
+  reply = ann.ask("drop {place}", "")
+  if not reply.starts_with("ok your seed took") and not reply.ends_with("; you keep the seed") {
+    Log.line("ann's drop got {reply}")
+    panic("wrong reply")
+  }
 }
 
 fn visit_from_many_addresses() {
@@ -28,18 +33,19 @@ fn besiege(flags: [Text]) {
   visit_from_many_addresses()
   plays_on(edit ann, "120 5 0")
 
-  strangers = driver.fill_connections()
+  var strangers = driver.fill_connections()
   for stranger in strangers { _ = Net.write(stranger.socket, "help\n".repeat(10_000)) }
   ann.wait_for_tick(45)  // A seed has grown back by then.
   plays_on(edit ann, "180 5 0")
   if strangers.size + 1 < 100 { panic("there wasn't room for 100 connections") }
 
+  strangers.clear()
   driver.stop_server(server)
   driver.expect_nothing_stopped()
 }
 
 fn main() {
-  default_flask: List<Text> = ["--luck", "1", "--tick", "100ms"]
+  default_flask: List<Text> = ["--luck", "1", "--tick", "100ms", "--round", "0"]
   largest_flask = default_flask + ["--width", "1000", "--height", "1000"]
   besiege(default_flask)
   besiege(largest_flask)
