@@ -66,7 +66,7 @@ A reply is any number of indented lines, and then one line that begins with `ok`
 
 - **Aim.** A crystal has four fast arms at right angles, the first along your angle. Between them it creeps. The angle also decides how much it grows, and some are much weaker: alone for 300 ticks, a seed at 11 degrees grew to 1,969 squares, and one at 36 to 4,421.
 - **Mind the heat.** The flask stands in a bath at 20 degrees. Liquid freezes only below 50, and more slowly the warmer it is. Each square that freezes releases 60 degrees, which spreads and can stall any tip nearby, yours or a rival's.
-- **Hold ground.** Each tick, you get a point for each square of your solid, and of the pools that you alone have cut off from the glass and the burner.
+- **Hold ground.** Each tick, you get a point for each square of your solid, and of the pools that you alone have cut off from the glass and the burner. A rival's seed inside a pool makes it nobody's.
 - **Follow the burner.** It mostly heads for old ground. Its wake is too warm at first, and then it's the best place for a latecomer's seed.
 - **Spend well.** You hold up to three seeds, and one grows back every 40 ticks. A seed that doesn't take is free.
 

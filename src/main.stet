@@ -20,6 +20,9 @@ claim never uses Game.advance except [clock.run]
 // Every drop is covered by `handle_connection`'s claim about whose seed it is.
 claim never uses Game.drop except [talk.handle_connection]
 
+// And by `Session.run`'s claim that it was counted.
+claim never uses Game.drop except [talk.Session.run]
+
 type Pause = Duration where 1ms <= it <= 1m
 
 data Options {
