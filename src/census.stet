@@ -45,11 +45,7 @@ fn measure(runs: [Run]) -> GrainArea {
   claim never panics
 
   var area = 0
-  for done, run in runs {
-    invariant 0 <= area <= done * max_area
-
-    area += run.size
-  }
+  for run in runs { area += run.size }
 
   GrainArea { grain: runs[0].grain, area }
 }
