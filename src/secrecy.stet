@@ -56,10 +56,14 @@ pub fn ticks_ignore_keys(edit a: Game, edit b: Game) -> ProofOnly<Bool> fails no
   proved require a.differs_only_in_keys(b)
   claim result
 
-  prove a.is_in_break() == b.is_in_break()
+  spec was_break = a.is_in_break()
+  prove b.is_in_break() == was_break
   a.advance()
   b.advance()
   prove a.stage() == b.stage()
+
+  // Without these cases, only the longer search finds the proof.
+  prove a.differs_only_in_keys(b) by { cases was_break }
   proof_only(a.differs_only_in_keys(b))
 }
 
