@@ -744,3 +744,106 @@ test "a drop is refused just if its address has tried 3,000 in the last hour" (v
     }
   })
 }
+
+test "status gives the flask, the burner and the round, and the burner soon picks a goal" {
+  with_options("{game_of_cases} --round 10", () => {
+    expect ask("visitor", "status") == """
+        the flask is 64 by 64, and freezes below 50.0 degrees
+        the burner is at 12,44 with radius 8, heading for 12,44
+        round 1 ends at tick 10
+      ok tick 0
+      """
+    wait_for_tick(3)
+    expect ask("visitor", "status").lines()[1]
+      == "  the burner is at 12,44 with radius 8, heading for 63,40"
+  })
+}
+
+test "a player whose seed falls in warm liquid is told so, and keeps it" {
+  with_options("{game_of_cases} --round 10", () => {
+    _ = join("ann")
+    wait_for_tick(3)
+    send_drop("ann", "16 44 0")
+    wait_for_tick(4)
+    expect unread("ann") == "no 16,44 is too warm; you keep the seed"
+    expect ask("ann", "status").ends_with("\n  you have 3 seeds\nok tick 4")
+  })
+}
+
+test "a bad map or watch is refused, and the connection stays open" {
+  with_options("{game_of_cases} --round 10", () => {
+    expect ask("a", "map 64 0") == "no that square is outside the flask"
+    expect ask("a", "map 1000 0") == "no usage: map [LAYER] [X Y [SCALE]]"
+    expect ask("a", "map 0 0 1001") == "no usage: map [LAYER] [X Y [SCALE]]"
+    expect ask("a", "watch scout 9x") == "no usage: watch map|probe|scores|..."
+    expect ask("a", "watch scout zed") == "no nobody has that name"
+
+    // A new connection would be welcomed first.
+    expect write_bytes("a", "quit\n", 1s).bytes() == "ok goodbye\n"
+  })
+}
+
+test "a player can resume in capitals, key and all" {
+  with_options("{game_of_cases} --round 10", () => {
+    expect ask("later", join("ann").upper_ascii()) == "ok welcome back, ann"
+  })
+}
+
+test "a line may have 256 bytes before its LF or CR LF, and no more" {
+  ending = each("", "\r")
+  with_options("{game_of_cases} --round 10", () => {
+    expect ask("a", "probe 0 0".pad_end(256) + ending) == "ok 0,0 is at 20.0 degrees: open liquid"
+    expect ask("a", "probe 0 0".pad_end(257) + ending) == "no that line is too long"
+  })
+}
+
+test "in rounds of one tick, status never says how an opening seed landed" {
+  with_options("{game_of_cases} --round 1", () => {
+    _ = join("ann")
+    wait_for_tick(1)
+    _ = ask("ann", "drop 10 10 30")
+    wait_for_tick(6)
+    expect ask("ann", "status").contains("\n  your opening seed is set for 10,10 at angle 30\n")
+
+    wait_for_tick(7)
+    status = ask("ann", "status")
+    expect status.contains("\n  round 2 is over; round 3 opens at tick 12\n")
+    expect status.contains("\n  you have 2 seeds\n") and not status.contains("opening")
+    expect scout("ann").lines()[1..3]
+      == ["  ann has 2 seeds and 1 win", "  ann last dropped at 10,10 at angle 30"]
+  })
+}
+
+// How many characters of a map's rows are the viewer's own solid.
+fn own_marks(map: Str) -> Int {
+  lines = map.lines()
+  lines[1..lines.size - 2].sum(row => row.count("#"))
+}
+
+test "a small crystal can be missing from the largest flask's whole map, but shows at scale 10" {
+  set_time_limit(120s)
+  with_options("--width 1000 --height 1000 --luck 1 --round 10 --tick 10s", () => {
+    _ = join("ann")
+    send_drop("ann", "101 101 0")
+    wait_for_tick(10)
+    expect unread("ann").starts_with("ok your seed took")
+    expect ask("ann", "grains") == "  A ann's grain from 101,101 at angle 0: 9 squares\nok 1 grain"
+    expect own_marks(ask("ann", "map")) == 0
+    expect own_marks(ask("ann", "map 101 101 10")) == 3
+  })
+}
+
+test "a shutdown says goodbye to an idle client and to a watcher" {
+  with_options("", () => {
+    _ = ask("idle", "help")
+    _ = ask("watcher", "watch probe 0 0")
+    since = checkpoint()
+    send_sigterm()
+    for client in ["idle", "watcher"] {
+      reply = write_bytes(client, "", 1s)
+      expect reply.bytes() == "no the server is stopping\n" and reply.is_closed()
+    }
+
+    expect since.exit_codes() == [0]
+  })
+}
