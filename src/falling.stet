@@ -107,7 +107,7 @@ spec fn owes_seed(
 
 // Each of the drops that are `done` is its player's last if it took or was an opening seed. Nobody
 // else's last drop has changed.
-pub spec fn are_noted(
+pub spec fn become_last_drops(
   done: [DropId],
   drops: Drops,
   before: Roster,
@@ -127,7 +127,7 @@ pub spec fn are_noted(
     }
 }
 
-// Tells each falling seed how it landed, charges for those that took, and notes them for scouts.
+// Tells each falling seed how it landed, charges for those that took, and updates the last drops.
 pub fn land(edit drops: Drops, edit roster: Roster, flask: Flask, seeds: [Grain]) {
   proved require are_payable(drops, roster, flask)
   proved require every id: DropId {
@@ -136,7 +136,7 @@ pub fn land(edit drops: Drops, edit roster: Roster, flask: Flask, seeds: [Grain]
 
   claim never panics except [counter.tick_after]
   claim have_landed(falling_ids(old drops), old drops, drops, flask, seeds)
-  claim are_noted(falling_ids(old drops), old drops, old roster, roster, flask, seeds)
+  claim become_last_drops(falling_ids(old drops), old drops, old roster, roster, flask, seeds)
   claim every owner: PlayerId {
     owes = owes_seed(owner, falling_ids(old drops), old drops, flask, seeds)
     roster.has_paid(old roster, owner, owes, flask.tick + 1)
@@ -145,7 +145,7 @@ pub fn land(edit drops: Drops, edit roster: Roster, flask: Flask, seeds: [Grain]
   ids = falling_ids(drops)
   for done, id in ids {
     invariant have_landed(ids[..done], old drops, drops, flask, seeds)
-    invariant are_noted(ids[..done], old drops, old roster, roster, flask, seeds)
+    invariant become_last_drops(ids[..done], old drops, old roster, roster, flask, seeds)
     invariant every owner: PlayerId {
       owes = owes_seed(owner, ids[..done], old drops, flask, seeds)
       roster.has_paid(old roster, owner, owes, flask.tick + 1)
@@ -159,6 +159,6 @@ pub fn land(edit drops: Drops, edit roster: Roster, flask: Flask, seeds: [Grain]
     if drop.landing == :took { roster.spend_seed(drop.seed.owner, flask.next_tick()) }
 
     // An opening seed got its "ok" when it was set, so it counts even if it hits another.
-    if drop.landing == :took or id is :opening(_) { roster.note_landing(drop.seed) }
+    if drop.landing == :took or id is :opening(_) { roster.set_last_landed(drop.seed) }
   }
 }

@@ -285,7 +285,7 @@ pub fn Game.drop(edit self, seed: Grain) -> DropId {
     :numbered(@next_drop_number - 1)
   }
 
-  @roster.note_play(seed.owner, @tick)
+  @roster.put_off_lapsing(seed.owner, @tick)
   @drops.put(id, Drop { seed, rounds_finished: @results.rounds_finished() })
   id
 }
@@ -378,7 +378,7 @@ pub fn Game.advance(edit self) {
   // A seed becomes its player's last drop as it lands, if it takes or is an opening seed. Nothing
   // else changes a last drop, such as melting or a new round.
   claim if is_played {
-    falling.are_noted(
+    falling.become_last_drops(
       falling_ids(before.drops),
       before.drops,
       before.roster,

@@ -20,7 +20,7 @@ fn is_name(text: Str) -> Bool {
 
 pub type Player {
   pub readonly name: Name,
-  last_played_tick: Size,
+  last_drop_tick: Size,  // when they joined, until the game accepts a drop of theirs
   pub readonly score: Int = 0,
   pub readonly wins: Int = 0,
   pub readonly pouch: Pouch = Pouch(),
@@ -29,9 +29,7 @@ pub type Player {
   pub readonly last_landed: Grain? = none,
 }
 
-pub fn Player.has_lapsed(self, tick: Size) -> Bool {
-  tick - @last_played_tick >= ticks_until_lapsed
-}
+pub fn Player.has_lapsed(self, tick: Size) -> Bool { tick - @last_drop_tick >= ticks_until_lapsed }
 
 pub type Roster {
   players: Table<PlayerId, Player> = Table(),
@@ -76,7 +74,7 @@ pub fn Roster.add(edit self, name: Name, tick: Size) -> PlayerId {
 
   id = @next_id
   @next_id += 1
-  @players.put(id, Player { name, last_played_tick: tick })
+  @players.put(id, Player { name, last_drop_tick: tick })
   @ids.put(name, id)
   id
 }
@@ -123,16 +121,16 @@ pub fn Roster.make_room(edit self, tick: Size, is_spared: pure fn(PlayerId) -> B
   leaver
 }
 
-pub fn Roster.note_play(edit self, id: PlayerId, tick: Size) {
-  claim (old self).get(id) is some(was) and @get(id) == Player { ..was, last_played_tick: tick }
+pub fn Roster.put_off_lapsing(edit self, id: PlayerId, tick: Size) {
+  claim (old self).get(id) is some(was) and @get(id) == Player { ..was, last_drop_tick: tick }
   claim every other: PlayerId { other == id or @get(other) == (old self).get(other) }
 
-  @players.at_to_edit(id).last_played_tick = tick
+  @players.at_to_edit(id).last_drop_tick = tick
 }
 
 pub spec fn Roster.last_landed(self, id: PlayerId) -> Grain? { @get(id)?.last_landed }
 
-pub fn Roster.note_landing(edit self, seed: Grain) {
+pub fn Roster.set_last_landed(edit self, seed: Grain) {
   proved require @get(seed.owner) is not none
   claim never panics
   claim (old self).get(seed.owner) is some(was)

@@ -5,7 +5,7 @@ test "the lowest scorer who has lapsed and holds no ground is the first to be fo
   landed = roster.add("landed", 0)
   active = roster.add("active", 0)
   roster.add_scores(Map.of_pairs([(high, 9), (low, 5), (landed, 1)]))
-  roster.note_play(active, 1)
+  roster.put_off_lapsing(active, 1)
 
   expect roster.make_room(7199, id => id == landed) is none
   expect roster.make_room(7200, id => id == landed) == low
