@@ -6,15 +6,9 @@ import ./grain { Grain, PlayerId }
 import ./roster { Roster }
 
 // A seed that was dropped. It has no landing until the next played tick.
-pub data Drop {
-  seed: Grain,
-  rounds_finished: Int,  // when it was dropped
-  landing: Landing? = none,
-}
+pub data Drop { seed: Grain, landing: Landing? = none }
 
-// A numbered drop is kept until its connection is done with it. A player's opening seed is dropped
-// in a break, and kept until they set another or are replaced.
-pub type DropId = numbered(Int) | opening(PlayerId)
+pub type DropId = Int
 pub type Drops = Table<DropId, Drop>
 
 pub spec fn falling_seed(drops: Drops, id: DropId) -> Grain? {
@@ -22,22 +16,22 @@ pub spec fn falling_seed(drops: Drops, id: DropId) -> Grain? {
   if drop.landing is none { drop.seed } else { none }
 }
 
-// Each falling seed is over the flask, and is the only one of a player who can pay for it.
+// The seed is over the flask, and its player can pay for it.
+pub spec fn is_payable(seed: Grain, roster: Roster, flask: Flask) -> Bool {
+  flask.grid.has(seed.origin)
+    and roster.get(seed.owner) is some(player)
+    and player.pouch.seeds(flask.tick) > 0
+}
+
+// Each falling seed is payable, and is its player's only one.
 pub spec fn are_payable(drops: Drops, roster: Roster, flask: Flask) -> Bool {
   every id: DropId {
     if falling_seed(drops, id) is some(seed) {
-      flask.grid.has(seed.origin)
-        and roster.get(seed.owner) is some(player)
-        and player.pouch.seeds(flask.tick) > 0
-        and every other: DropId {
-          other == id or falling_seed(drops, other)?.owner != seed.owner
-        }
+      is_payable(seed, roster, flask) and every other: DropId {
+        other == id or falling_seed(drops, other)?.owner != seed.owner
+      }
     }
   }
-}
-
-pub fn has_opening_waiting(drops: Drops, owner: PlayerId) -> Bool {
-  drops.get(:opening(owner)) is some(drop) and drop.landing is none
 }
 
 pub fn has_seed_falling(drops: Drops, owner: PlayerId) -> Bool {
@@ -57,7 +51,7 @@ pub fn has_seed_falling(drops: Drops, owner: PlayerId) -> Bool {
   not ids.is_empty()
 }
 
-pub fn falling_ids(drops: Drops) -> List<DropId> {
+fn falling_ids(drops: Drops) -> List<DropId> {
   claim never panics
   claim every id: DropId { result.has(id) == (falling_seed(drops, id) is not none) }
   claim every j in 0..result.size {
@@ -74,6 +68,14 @@ pub fn falling_ids(drops: Drops) -> List<DropId> {
   Set.of(ids).keys()
 }
 
+pub fn falling_seeds(drops: Drops) -> List<Grain> {
+  claim never panics
+  claim result.size == falling_ids(drops).size
+  claim every at, id in falling_ids(drops) { falling_seed(drops, id) == result[at] }
+
+  falling_ids(drops).map(id => drops.at(id).seed)
+}
+
 // The drops that are `done` have their landings, and the others are as they were.
 spec fn have_landed(
   done: [DropId],
@@ -84,7 +86,9 @@ spec fn have_landed(
 ) -> Bool {
   every id: DropId {
     if done.has(id) and falling_seed(before, id) is some(seed) {
-      after.get(id)?.landing is some(landing)
+      after.get(id) is some(drop)
+        and drop.seed == seed
+        and drop.landing is some(landing)
         and (landing is :took) == flask.should_take(seeds, seed)
         and (landing is :took | :collided or not flask.is_fresh())
     } else {
@@ -105,9 +109,9 @@ spec fn owes_seed(
   }
 }
 
-// Each of the drops that are `done` is its player's last if it took or was an opening seed. Nobody
-// else's last drop has changed.
-pub spec fn become_last_drops(
+// Each of the drops that are `done` is its player's last if it took. Nobody else's last drop has
+// changed.
+spec fn become_last_drops(
   done: [DropId],
   drops: Drops,
   before: Roster,
@@ -117,8 +121,8 @@ pub spec fn become_last_drops(
 ) -> Bool {
   (every id: DropId {
     if done.has(id) and falling_seed(drops, id) is some(seed) {
-      is_ok = id is :opening(_) or flask.should_take(seeds, seed)
-      after.last_landed(seed.owner) == if is_ok { seed } else { before.last_landed(seed.owner) }
+      takes = flask.should_take(seeds, seed)
+      after.last_landed(seed.owner) == if takes { seed } else { before.last_landed(seed.owner) }
     }
   })
     and every owner: PlayerId {
@@ -127,7 +131,7 @@ pub spec fn become_last_drops(
     }
 }
 
-// Tells each falling seed how it landed, charges for those that took, and updates the last drops.
+// Tells each falling seed how it landed. One that took is paid for, and is its player's last drop.
 pub fn land(edit drops: Drops, edit roster: Roster, flask: Flask, seeds: [Grain]) {
   proved require are_payable(drops, roster, flask)
   proved require every id: DropId {
@@ -156,9 +160,9 @@ pub fn land(edit drops: Drops, edit roster: Roster, flask: Flask, seeds: [Grain]
       and not owes_seed(seed.owner, ids[..done], old drops, flask, seeds)
     edit drop = drops.at_to_edit(id)
     drop.landing = flask.landing(seeds, drop.seed.origin)
-    if drop.landing == :took { roster.spend_seed(drop.seed.owner, flask.next_tick()) }
-
-    // An opening seed got its "ok" when it was set, so it counts even if it hits another.
-    if drop.landing == :took or id is :opening(_) { roster.set_last_landed(drop.seed) }
+    if drop.landing == :took {
+      roster.spend_seed(drop.seed.owner, flask.next_tick())
+      roster.set_last_landed(drop.seed)
+    }
   }
 }

@@ -3,11 +3,12 @@ import shared_state { SharedState, Table, Visitor }
 import ./burner { Burner }
 import ./census { GrainArea, rank_grains }
 import ./counter
-import ./falling { Drop, DropId, Drops, are_payable, falling_ids, falling_seed, has_seed_falling }
+import ./falling { Drop, DropId, Drops, are_payable, falling_seed, has_seed_falling, is_payable }
 import ./flask { Flask, Landing }
 import ./grain { Grain, PlayerId }
 import ./grid { Grid, Spot }
 import ./keyring { Keyring }
+import ./opening { Openings }
 import ./results { Results }
 import ./roster { Name, Player, Roster }
 import ./schedule { Schedule, Stage, no_rounds }
@@ -28,8 +29,9 @@ pub type Game {
   pub readonly roster: Roster = Roster(),
   pub readonly results: Results = Results(),
   keyring: Keyring = Keyring(),
-  drops: Drops = Table(),
-  next_drop_number: Int = 0,
+  openings: Openings = Openings(),
+  drops: Drops = Table(),  // the ordinary seeds, each kept until its connection is done with it
+  next_drop_id: DropId = 0,
 }
   // The flask's own time stands still in a break.
   claim @is_in_break() or @flask.tick == @tick
@@ -39,27 +41,25 @@ pub type Game {
   claim every id: PlayerId {
     if owns_solid(@flask.value, id) { @survey.territories.has(id) and @roster.get(id) is not none }
   }
-  claim every number: Int {
-    if @drops.has(:numbered(number)) { number < @next_drop_number }
+  claim every id: DropId {
+    if @drops.has(id) { id < @next_drop_id }
   }
-  // Only opening seeds wait through a break, which may be long enough for their players to lapse.
+  // An ordinary seed falls only in a round, and not while its player's opening seed waits.
+  claim are_payable(@drops, @roster, @flask.value)
   claim every id: DropId {
     if falling_seed(@drops, id) is some(seed) {
-      @flask.grid.has(seed.origin) and @roster.get(seed.owner) is some(player) and match id {
-        :opening(owner) => owner == seed.owner
-        :numbered(_) => not @is_in_break() and not player.has_lapsed(@tick)
-      }
+      not @is_in_break()
+        and @openings.waiting(seed.owner) is none
+        and @roster.get(seed.owner) is some(player)
+        and not player.has_lapsed(@tick)
     }
   }
-  claim @is_in_break() or are_payable(@drops, @roster, @flask.value)
-  // An opening seed lands in a fresh flask, so only another seed can stop it from taking.
+  // An opening seed waits only until a fresh flask's first tick, when its player can pay for it.
   claim every owner: PlayerId {
-    if @drops.get(:opening(owner)) is some(drop) {
-      if drop.landing is some(landing) {
-        landing is :took | :collided
-      } else {
-        @is_in_break() or @flask.is_fresh()
-      }
+    if @openings.waiting(owner) is some(seed) {
+      @flask.grid.has(seed.origin)
+        and @roster.get(owner) is not none
+        and (@is_in_break() or (@flask.is_fresh() and is_payable(seed, @roster, @flask.value)))
     }
   }
   // Only a tick changes the flask, a score, a pouch, a count of wins, a landed drop or the results.
@@ -104,8 +104,9 @@ spec fn Game.stands_as(self, before: Game) -> Bool {
 spec fn Game.has_rested_from(self, before: Game) -> Bool {
   identical(@burner, before.burner)
     and identical(@keyring, before.keyring)
+    and identical(@openings, before.openings)
     and identical(@drops, before.drops)
-    and @next_drop_number == before.next_drop_number
+    and @next_drop_id == before.next_drop_id
     and if @is_in_break() {
       identical(@flask, before.flask)
         and identical(@grains, before.grains)
@@ -127,8 +128,9 @@ pub spec fn Game.differs_only_in_keys(self, other: Game) -> Bool {
     and identical(@grains, other.grains)
     and identical(@burner, other.burner)
     and identical(@results, other.results)
+    and identical(@openings, other.openings)
     and identical(@drops, other.drops)
-    and @next_drop_number == other.next_drop_number
+    and @next_drop_id == other.next_drop_id
 }
 
 // The owner has an opening seed waiting in both games, whose square and angle may differ.
@@ -142,12 +144,11 @@ pub spec fn Game.differs_only_in_opening(self, other: Game, owner: PlayerId) -> 
     and identical(@burner, other.burner)
     and identical(@results, other.results)
     and identical(@keyring, other.keyring)
-    and @next_drop_number == other.next_drop_number
-    and falling_seed(@drops, :opening(owner)) is not none
-    and falling_seed(other.drops, :opening(owner)) is not none
-    and every id: DropId {
-      id == :opening(owner) or @drops.get(id) == other.drops.get(id)
-    }
+    and identical(@drops, other.drops)
+    and @next_drop_id == other.next_drop_id
+    and @openings.waiting(owner) is not none
+    and other.openings.waiting(owner) is not none
+    and every id: PlayerId { id == owner or @openings.get(id) == other.openings.get(id) }
 }
 
 pub fn Game.new(grid: Grid, luck: Int, schedule: Schedule = no_rounds) -> Game {
@@ -160,6 +161,7 @@ pub fn Game.new(grid: Grid, luck: Int, schedule: Schedule = no_rounds) -> Game {
 fn Game.visit_tables(edit self, edit visitor: Visitor) {
   @roster.visit_tables(edit visitor)
   @keyring.visit_tables(edit visitor)
+  @openings.visit_tables(edit visitor)
   @drops.visit(edit visitor)
 }
 
@@ -207,17 +209,18 @@ pub fn Game.join(edit self, name: Name, key: Str) -> PlayerId {
   }
 
   // Nobody is replaced while their seed is falling, or their opening seed waits.
-  claim every id: DropId { falling_seed(@drops, id) == falling_seed(old @drops, id) }
+  claim identical(@drops, old @drops)
+  claim every id: PlayerId { @openings.waiting(id) == (old @openings).waiting(id) }
 
   if @roster.has_name(name) { fail Refusal.name_taken }
   if @roster.is_full() {
     replaced = @roster.make_room(@tick, id => {
-      @survey.territories.has(id) or falling.has_opening_waiting(@drops, id)
+      @survey.territories.has(id) or @openings.waiting(id) is not none
     })
 
     if replaced is some(leaver) {
       @keyring.remove(leaver)
-      @drops.remove(:opening(leaver))
+      @openings.forget(leaver)
     }
   }
 
@@ -247,9 +250,10 @@ pub fn Game.player(self, id: PlayerId) -> read Player {
 // This goes by the flask's time, so no seed grows back in a break.
 pub fn Game.seeds_left(self, id: PlayerId) -> Int { @player(id).pouch.seeds(@flask.tick) }
 
-// Seeds wait for the next tick and land together, so being quicker within a tick gains nothing.
-// In a break, this sets the player's opening seed.
-pub fn Game.drop(edit self, seed: Grain) -> DropId {
+// What the game did with a drop.
+pub type Dropped = set_as_opening | falling(DropId)
+
+pub fn Game.drop(edit self, seed: Grain) -> Dropped {
   // It's accepted just if it's over the flask, and it's a break or the player has a seed and none
   // falling.
   claim succeeds
@@ -257,58 +261,72 @@ pub fn Game.drop(edit self, seed: Grain) -> DropId {
       and (old @roster).get(seed.owner) is some(player)
       and (@is_in_break()
         or (player.pouch.seeds(@flask.tick) > 0
+          and (old @openings).waiting(seed.owner) is none
           and every other: DropId { falling_seed(old @drops, other)?.owner != seed.owner })))
   claim if fails { identical(self, old self) }
-  claim if succeeds { falling_seed(@drops, result) == seed }
-  claim if succeeds {
-    if @is_in_break() {
-      result == :opening(seed.owner)
-    } else {
-      result is :numbered(_) and not (old @drops).has(result)
-    }
-  }
 
-  claim every other: DropId {
-    (succeeds and other == result) or @drops.get(other) == (old @drops).get(other)
+  // In a break it replaces just that player's opening seed, and in a round it's one more drop.
+  claim if succeeds {
+    match result {
+      :set_as_opening => @is_in_break()
+        and @openings.waiting(seed.owner) == seed
+        and (every id: PlayerId {
+          id == seed.owner or @openings.get(id) == (old @openings).get(id)
+        })
+        and identical(@drops, old @drops)
+      :falling(id) => not @is_in_break()
+        and not (old @drops).has(id)
+        and falling_seed(@drops, id) == seed
+        and (every other: DropId { other == id or @drops.get(other) == (old @drops).get(other) })
+        and identical(@openings, old @openings)
+    }
   }
 
   @check_inside(seed.origin)
   if @roster.get(seed.owner) is none { fail Refusal.not_joined }
-  id: DropId = if @is_in_break() {
-    :opening(seed.owner)
-  } else {
-    if @seeds_left(seed.owner) <= 0 { fail Refusal.no_seeds }
+  if @is_in_break() { @set_opening(seed) } else { @let_fall(seed) }
+}
 
-    // Seeds are paid for as they take, so two that were falling could spend the same one.
-    if has_seed_falling(@drops, seed.owner) { fail Refusal.already_falling }
-    @next_drop_number += 1
-    :numbered(@next_drop_number - 1)
-  }
+// This needs no seed in the pouch, which is full again by the time that it lands.
+fn Game.set_opening(edit self, seed: Grain) -> Dropped {
+  proved require @is_in_break() and @flask.grid.has(seed.origin)
 
   @roster.put_off_lapsing(seed.owner, @tick)
-  @drops.put(id, Drop { seed, rounds_finished: @results.rounds_finished() })
-  id
+  @openings.set(seed)
+  :set_as_opening
 }
 
-// The opening seed that the player set in the latest break.
-pub fn Game.opening(self, owner: PlayerId) -> Drop? {
-  drop = try @drops.get(:opening(owner))
-  if drop.rounds_finished == @results.rounds_finished() { drop } else { none }
+// Seeds wait for the next tick and land together, so being quicker within a tick gains nothing.
+fn Game.let_fall(edit self, seed: Grain) -> Dropped {
+  proved require not @is_in_break() and @flask.grid.has(seed.origin)
+
+  if @seeds_left(seed.owner) <= 0 { fail Refusal.no_seeds }
+
+  // Seeds are paid for as they take, so two that were falling could spend the same one.
+  if @openings.waiting(seed.owner) is not none or has_seed_falling(@drops, seed.owner) {
+    fail Refusal.already_falling
+  }
+
+  id = @next_drop_id
+  @next_drop_id += 1
+  @roster.put_off_lapsing(seed.owner, @tick)
+  @drops.put(id, Drop { seed })
+  :falling(id)
 }
+
+// Only its owner may be shown this.
+pub fn Game.opening(self, owner: PlayerId) -> read Drop? { @openings.get(owner) }
 
 // The player's latest drop that was answered with "ok", except that nobody else sees their opening
 // seed until it lands.
 pub fn Game.last_drop(self, id: PlayerId, viewer: PlayerId?) -> Grain? {
   claim if @roster.get(id) is some(player) {
-    waiting = falling_seed(@drops, :opening(id))
+    waiting = @openings.waiting(id)
     succeeds
       and result == if viewer == id and waiting is not none { waiting } else { player.last_landed }
   }
 
-  if viewer == id and falling.has_opening_waiting(@drops, id) {
-    return @drops.at(:opening(id)).seed
-  }
-
+  if viewer == id and @openings.waiting(id) is some(seed) { return seed }
   @player(id).last_landed
 }
 
@@ -322,12 +340,12 @@ pub fn Game.forget_drop(edit self, id: DropId) {
   @drops.remove(id)
 }
 
+// All that will land in the next played tick.
 fn Game.falling_seeds(self) -> List<Grain> {
   claim never panics
-  claim result.size == falling_ids(@drops).size
-  claim every at, id in falling_ids(@drops) { falling_seed(@drops, id) == result[at] }
+  claim result == @openings.all_waiting() + falling.falling_seeds(@drops)
 
-  falling_ids(@drops).map(id => @drops.at(id).seed)
+  @openings.all_waiting() + falling.falling_seeds(@drops)
 }
 
 pub fn Game.advance(edit self) {
@@ -367,7 +385,7 @@ pub fn Game.advance(edit self) {
     }
   }
 
-  // Every seed lands, and its player is told truly whether it took.
+  // Every ordinary seed lands, and its player is told truly whether it took.
   claim every id: DropId {
     if is_played and falling_seed(before.drops, id) is some(seed) {
       @drops.get(id)?.landing is some(landing)
@@ -375,19 +393,30 @@ pub fn Game.advance(edit self) {
     }
   }
 
-  // A seed becomes its player's last drop as it lands, if it takes or is an opening seed. Nothing
-  // else changes a last drop, such as melting or a new round.
-  claim if is_played {
-    falling.become_last_drops(
-      falling_ids(before.drops),
-      before.drops,
-      before.roster,
-      @roster,
-      before.flask.value,
-      before.falling_seeds(),
-    )
-  } else {
-    every id: PlayerId { @roster.last_landed(id) == before.roster.last_landed(id) }
+  // So does every opening seed, which is then kept until the round ends.
+  claim every owner: PlayerId {
+    if is_played and @is_in_break() {
+      @openings.get(owner) is none
+    } else if is_played and before.openings.waiting(owner) is some(seed) {
+      takes = before.flask.should_take(before.falling_seeds(), seed)
+      @openings.get(owner) == Drop { seed, landing: if takes { :took } else { :collided } }
+    } else {
+      @openings.get(owner) == before.openings.get(owner)
+    }
+  }
+
+  // A seed becomes its player's last drop as it lands, if it takes or is an opening seed.
+  claim every seed in before.falling_seeds() {
+    counts = before.flask.should_take(before.falling_seeds(), seed)
+      or before.openings.waiting(seed.owner) == seed
+    @roster.last_landed(seed.owner)
+      == if is_played and counts { seed } else { before.roster.last_landed(seed.owner) }
+  }
+
+  // Nothing else changes a last drop, such as melting or a new round.
+  claim every id: PlayerId {
+    @roster.last_landed(id) == before.roster.last_landed(id)
+      or any seed in before.falling_seeds() { seed.owner == id }
   }
 
   // A round's top scorers each gain a win as it ends, and there's no other way to gain one.
@@ -411,6 +440,7 @@ pub fn Game.advance(edit self) {
   if @is_in_break() { return @rest() }
 
   seeds = @falling_seeds()
+  @openings.land(edit @roster, @flask.value, seeds)
   falling.land(edit @drops, edit @roster, @flask.value, seeds)
   @burner.wander(@flask.grid, @flask.squares, @flask.next_tick())
   @flask = Frozen.of(@flask.next(seeds, @burner.flame))
@@ -431,6 +461,7 @@ pub fn Game.advance(edit self) {
   if @schedule.stage_at(@tick) is :over(round, _) {
     @roster.award_wins()
     @results.record(round, @roster)
+    @openings.forget_all()
   }
 
   @grains = Frozen.of(rank_grains(@flask.value, @roster))

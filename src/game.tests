@@ -28,6 +28,11 @@ test "a full game makes room only by forgetting a lapsed player with no ground" 
   expect report.answer(game, :status, second) == report.answer(game, :status, none)
 }
 
+fn Game.drop_in_round(edit self, seed: Grain) -> DropId {
+  :falling(id) = @drop(seed) else panic("it's a break")
+  id
+}
+
 type Seat = Int where 0 <= it < 3
 type Near = Int where 0 <= it < 4
 type Ticks = Int where 1 <= it <= 30
@@ -73,7 +78,7 @@ test "players pay for just the seeds that take, and score what they hold" (
         } else if account.falling is not none {
           expect game.drop(seed) fails :already_falling
         } else {
-          account.falling = (game.drop(seed), seed)
+          account.falling = (game.drop_in_round(seed), seed)
         }
       }
       :hang_up(seat) => {
@@ -90,7 +95,7 @@ test "a seed in the flame's warm liquid is free" {
   var game = Game(small, 1)
   ann = game.join("ann", "key")
   for _ in 0..3 { game.advance() }
-  id = game.drop(Grain { owner: ann, origin: game.burner.flame.center, angle: 0 })
+  id = game.drop_in_round(Grain { owner: ann, origin: game.burner.flame.center, angle: 0 })
   game.advance()
   expect game.landing(id) == :too_warm
   expect game.seeds_left(ann) == 3

@@ -130,11 +130,14 @@ pub fn Roster.put_off_lapsing(edit self, id: PlayerId, tick: Size) {
 
 pub spec fn Roster.last_landed(self, id: PlayerId) -> Grain? { @get(id)?.last_landed }
 
+pub spec fn Player.with_last_landed(self, seed: Grain) -> Player {
+  Player { ..self, last_landed: seed }
+}
+
 pub fn Roster.set_last_landed(edit self, seed: Grain) {
   proved require @get(seed.owner) is not none
   claim never panics
-  claim (old self).get(seed.owner) is some(was)
-    and @get(seed.owner) == Player { ..was, last_landed: seed }
+  claim (old self).get(seed.owner) is some(was) and @get(seed.owner) == was.with_last_landed(seed)
   claim every other: PlayerId { other == seed.owner or @get(other) == (old self).get(other) }
 
   @players.at_to_edit(seed.owner).last_landed = seed

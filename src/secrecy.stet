@@ -123,14 +123,13 @@ pub fn landings_ignore_opening(
   edit a: Game,
   edit b: Game,
   owner: PlayerId,
-  number: Int,
+  id: DropId,
   player: PlayerId,
 ) -> Bool fails nothing {
   proved require a.differs_only_in_opening(b, owner)
   claim result
   claim a.differs_only_in_opening(b, owner)
 
-  id: DropId = :numbered(number)
   is_same = a.landing(id) == b.landing(id)
     and outcome(() => a.seeds_left(player)) == outcome(() => b.seeds_left(player))
   a.forget_drop(id)

@@ -157,10 +157,13 @@ fn forget_drop(id: DropId) {
 }
 
 fn drop(seed: Grain) -> Text {
-  id = shared_state.change(Shared, (game, _) => game.drop(seed))
-  if id is :opening(_) { return ok(report.describe_opening(seed, none)) }
+  match shared_state.change(Shared, (game, _) => game.drop(seed)) {
+    :set_as_opening => ok(report.describe_opening(seed, none))
+    :falling(id) => wait_for_landing(seed, PendingDrop { id })
+  }
+}
 
-  pending = PendingDrop { id }
+fn wait_for_landing(seed: Grain, take pending: PendingDrop) -> Text {
   :ok(landing) = ticked.wait_for_item(
     () => shared_state.read(Shared, game => game.landing(pending.id))
   ) else fail listener.EndReason.draining
