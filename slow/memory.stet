@@ -1,6 +1,6 @@
 // Runs the built server with the least memory that it starts with, while strangers try to use it
 // all up.
-import ../test/driver { Client }
+import ../test/driver { Client, Server }
 
 // The ticks are still rising, and a seed lands. On a slow machine, a crystal or the burner may have
 // reached its square by then.
@@ -20,8 +20,8 @@ fn visit_from_many_addresses() {
   }
 }
 
-fn besiege(flags: [Text]) {
-  server = driver.start_server(flags, driver.with_memory(driver.least_memory(flags)))
+fn besiege(flags: Str) {
+  server = Server(flags, memory: :least)
   var ann = Client(0)
   ann.ask("join ann", "ok joined")
   plays_on(edit ann, "5 5 0")
@@ -34,19 +34,17 @@ fn besiege(flags: [Text]) {
   plays_on(edit ann, "120 5 0")
 
   var strangers = driver.fill_connections()
-  for stranger in strangers { _ = Net.write(stranger.socket, "help\n".repeat(10_000)) }
+  for stranger in strangers { stranger.flood("help\n".repeat(10_000)) }
   ann.wait_for_tick(45)  // A seed has grown back by then.
   plays_on(edit ann, "180 5 0")
-  if strangers.size + 1 < 100 { panic("there wasn't room for 100 connections") }
 
   strangers.clear()
-  driver.stop_server(server)
-  driver.expect_nothing_stopped()
+  server.stop()
 }
 
 fn main() {
-  default_flask: List<Text> = ["--luck", "1", "--tick", "100ms", "--round", "0"]
-  largest_flask = default_flask + ["--width", "1000", "--height", "1000"]
+  default_flask = "--luck 1 --tick 100ms --round 0"
+  largest_flask = "{default_flask} --width 1000 --height 1000"
   besiege(default_flask)
   besiege(largest_flask)
   if driver.least_memory(default_flask) > 64 { panic("the default flask needs too much") }

@@ -1,11 +1,10 @@
 // Runs the built server with a full game, while one address tries to keep every name from lapsing.
-import ./driver { Client }
+import ./driver { Client, Server }
 
 const too_many = "no too many drops from your address; try later"
 
 fn main() {
-  flags = "--width 16 --height 16 --tick 1ms --round 1 --break 10000"
-  server = driver.start_server(flags.words().map(word => copy word))
+  server = Server("--width 16 --height 16 --tick 1ms --round 1 --break 10000")
   resumes = driver.join_crowd(10_000)
   var hoarder = Client(0), newcomer = Client(200)
   newcomer.ask("join cy", "no the game is full")
@@ -28,5 +27,5 @@ fn main() {
 
   // Another address has its own drops.
   newcomer.ask("drop 5 10 0", "ok your")
-  driver.stop_server(server)
+  server.stop()
 }

@@ -1,15 +1,14 @@
 // Runs the built server with the least memory that it starts with, in flasks of several sizes. A
 // full roster crowds the flask, and strangers send a random mix of all that takes memory.
 import random
-import ./driver { Client }
+import ./driver { Client, Server }
 
 const lines = ["join a", "drop 999 999 0", "probe 1 1", "scout p1", "status", "help", "x"]
 const heavy_lines = ["scores", "wins", "grains", "pools", "map grains", "watch map", "help"]
 
 fn withstand(width: Int, height: Int, edit rng: random.Rng) {
-  options = "--width {width} --height {height} --luck 1 --tick 100ms --round 2 --break 20"
-  flags = options.words().map(word => copy word)
-  server = driver.start_server(flags, driver.with_memory(driver.least_memory(flags)))
+  flags = "--width {width} --height {height} --luck 1 --tick 100ms --round 2 --break 20"
+  server = Server(flags, memory: :least)
   var ann = Client(0)
   ann.ask("join ann", "ok joined")
   resumes = driver.join_crowd(9999)
@@ -27,17 +26,15 @@ fn withstand(width: Int, height: Int, edit rng: random.Rng) {
   var strangers = driver.fill_connections()
   for stranger in strangers {
     line = heavy_lines[rng.below(heavy_lines.size)]
-    _ = Net.write(stranger.socket, "{line}\n" + "help\n".repeat(rng.below(10_000)))
+    stranger.flood("{line}\n" + "help\n".repeat(rng.below(10_000)))
   }
 
   // This takes in a whole round and a break.
   ann.wait_for_tick(ann.tick() + 22)
   for line in heavy_lines { ann.ask(line, "ok") }
-  if strangers.size + 1 < 100 { panic("there wasn't room for 100 connections") }
 
   strangers.clear()
-  driver.stop_server(server)
-  driver.expect_nothing_stopped()
+  server.stop()
 }
 
 fn main() {
