@@ -1,5 +1,8 @@
 import ./grain { Grain }
 
+// For other modules' tests, in small flasks where nothing should melt.
+pub const far_flame: Flame = Flame { center: Spot { x: 999, y: 999 }, radius: 1 }
+
 const small: Grid = Grid { width: 24, height: 16 }
 const any_grain: Grain = Grain { owner: 1, origin: Spot { x: 0, y: 0 }, angle: 0 }
 

@@ -1,7 +1,5 @@
-import ./burner { Flame }
+import ./burner { far_flame }
 import ./grid { Grid, Spot }
-
-const far_flame: Flame = Flame { center: Spot { x: 999, y: 999 }, radius: 1 }
 
 test "grains are listed by area" {
   var roster = Roster()

@@ -1,3 +1,4 @@
+import ./burner { far_flame }
 import ./grain { Angle }
 import ./grid { Coordinate }
 
@@ -8,8 +9,6 @@ fn seed(owner: Int, x: Coordinate, y: Coordinate, angle: Angle = 0) -> Grain {
 }
 
 fn small_flask() -> Flask { Flask(Grid { width: 24, height: 16 }) }
-
-const far_flame: Flame = Flame { center: Spot { x: 999, y: 999 }, radius: 1 }
 
 fn Flask.sown(self, seeds: [Grain]) -> Flask { @next(seeds, far_flame) }
 

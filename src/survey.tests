@@ -1,9 +1,9 @@
 import random
+import ./burner { far_flame }
 import ./grain { Grain }
 import ./grid { Grid, Spot }
 
 const small: Grid = Grid { width: 16, height: 16 }
-const far_flame: Flame = Flame { center: Spot { x: 999, y: 999 }, radius: 1 }
 
 // Lands a seed for each digit, which is its owner.
 fn drawn(rows: [Str]) -> Flask {
