@@ -1,32 +1,13 @@
 // These tests run the real main on a simulated network and clock.
 import tasks
-import server/scenarios { checkpoint, close, send_sigterm, wait, write_bytes, write_bytes_until }
+import server/scenarios { checkpoint, close, send_sigterm, wait, write_bytes }
+import ./scenes/helpers {
+  already_received, ann_and_bob_sow, ask, ask_repeatedly, every_question, join, scout, send_drop,
+  summaries_within, wait_for_tick, welcome, with_options, with_server, with_server_ticking,
+  with_slow_clock, without_welcome,
+}
 
 with scenarios
-
-const welcome = "ok welcome to Seeds in the Flask; try help\n"
-
-fn with_server(scenario: fn()) { with_server_ticking(500ms, scenario) }
-
-fn with_server_ticking(tick: Duration, scenario: fn()) {
-  with_options("--width 32 --height 24 --luck 1 --tick {tick}", scenario)
-}
-
-fn with_options(options: Str, scenario: fn()) {
-  flags = "--listen 127.0.0.1:8090 {options}"
-  scenarios.run(main, settings: flags.words().list(), scenario)
-}
-
-fn without_welcome(bytes: [u8]) -> Text { bytes.utf8_lossy().trim_prefix(welcome) }
-
-// Sends a line on the named connection, which stays open, and returns the reply.
-fn ask(connection: Str, line: Str) -> Text {
-  reply = write_bytes_until(connection, "{line}\n", 5s, reply => {
-    without_welcome(reply.bytes()).lines().any(got => not got.starts_with(" "))
-  })
-
-  without_welcome(reply.bytes()).trim_end()
-}
 
 test "a visitor is welcomed, can probe the flask, and can quit" {
   with_server(() => {
@@ -70,11 +51,6 @@ test "a shutdown doesn't wait for an idle client" {
     expect since.exit_codes() == [0]
     expect checkpoint().at - since.at < 1000
   })
-}
-
-// Joins on a connection of the same name, and returns the line that resumes.
-fn join(name: Str) -> Text {
-  ask(name, "join {name}").strip_prefix("ok joined; to return: ") else panic("couldn't join")
 }
 
 test "a name belongs to whoever has its key" {
@@ -182,17 +158,12 @@ test "a shutdown lets a falling seed land" {
   })
 }
 
-// The last line of each reply that arrives within `time`.
-fn listen(connection: Str, line: Str, time: Duration) -> List<Text> {
-  text = without_welcome(write_bytes_until(connection, line, time, _ => false).bytes())
-  text.lines().filter(got => not got.starts_with(" ")).map(got => copy got)
-}
-
 test "a watch repeats every fourth tick, until the next line" {
   with_server(() => {
-    expect listen("a", "watch status\n", 5s) == ["ok tick 0", "ok tick 4", "ok tick 8"]
-    expect listen("a", "\n", 5s).is_empty()
-    expect listen("a", "watch probe 99 0\n", 5s) == ["no that square is outside the flask"]
+    expect summaries_within("a", "watch status\n", 5s) == ["ok tick 0", "ok tick 4", "ok tick 8"]
+    expect summaries_within("a", "\n", 5s).is_empty()
+    expect summaries_within("a", "watch probe 99 0\n", 5s)
+      == ["no that square is outside the flask"]
     expect ask("a", "watch quit").starts_with("no usage: watch")
   })
 }
@@ -202,7 +173,7 @@ const slow_down = "no too many questions from your address; slow down"
 test "a watch goes on after its address has asked too much" {
   with_server_ticking(1ms, () => {
     // These are 250 frames a second, so the address's burst is gone in 2 s.
-    replies = listen("a", "watch probe 0 0\n", 3s)
+    replies = summaries_within("a", "watch probe 0 0\n", 3s)
     refused_at = replies.find(slow_down) else panic("no frame was refused")
     expect replies[refused_at..].any(reply => reply.starts_with("ok 0,0"))
   })
@@ -217,27 +188,17 @@ test "each watcher gets a reply every fourth tick, whatever its neighbors ask" (
   chatter: Chatter,
 ) {
   set_time_limit(120s)
-  query = each(
-    "status",
-    "scores",
-    "results",
-    "wins",
-    "grains",
-    "pools",
-    "probe 1 1",
-    "map heat",
-    "scout ann",
-  )
+  query = each(every_question("1 1"))
   with_server_ticking(4ms, () => {
     if query == "scout ann" { _ = join("ann") }
     names = List.filled_by(watchers, i => "watcher-{i}")
     began = checkpoint().at
-    early = tasks.map(names, name => listen(name, "watch {query}\n", 1ms))
-    _ = listen("neighbor", "probe 0 0\n".repeat(chatter), 1ms)
+    early = tasks.map(names, name => summaries_within(name, "watch {query}\n", 1ms))
+    _ = summaries_within("neighbor", "probe 0 0\n".repeat(chatter), 1ms)
 
     // The watches end after 102 ticks, which is midway between two frames.
     wait(408ms - Duration.from_ms(checkpoint().at - began))
-    late = tasks.map(names, name => listen(name, "\n", 1ms))
+    late = tasks.map(names, name => summaries_within(name, "\n", 1ms))
     for i in 0..watchers {
       replies = early[i] + late[i]
       expect replies.size == 26
@@ -252,22 +213,22 @@ test "a silent client is sent away in the end, unless it's watching" {
     _ = ask("silent", "help")
     _ = ask("watcher", "watch probe 0 0")
     wait(31m)
-    expect listen("silent", "", 1s) == ["no you were silent for too long"]
-    expect listen("watcher", "quit\n", 1s).last() == "ok goodbye"
+    expect summaries_within("silent", "", 1s) == ["no you were silent for too long"]
+    expect summaries_within("watcher", "quit\n", 1s).last() == "ok goodbye"
   })
 }
 
 test "a client has a minute to go on with a line that it has begun" {
   with_server(() => {
-    expect listen("a", "help\nsta", 59s).last() == "ok help"
-    expect listen("a", "", 2s) == ["no you were silent for too long"]
+    expect summaries_within("a", "help\nsta", 59s).last() == "ok help"
+    expect summaries_within("a", "", 2s) == ["no you were silent for too long"]
   })
 }
 
 test "a flood of questions is refused, and doesn't stop a drop from that address" {
   with_server(() => {
     _ = join("ann")
-    replies = listen("flood", "probe 0 0\n".repeat(400), 50ms)
+    replies = summaries_within("flood", "probe 0 0\n".repeat(400), 50ms)
     expect replies.size == 400
     expect replies.last() == slow_down
     expect ask("ann", "drop 4 4 0").starts_with("ok your seed took")
@@ -286,12 +247,10 @@ fn overheard() -> (Text, List<Text>) {
     guesses = ["0", bob_key, "0".repeat(32), "f".repeat(32), key[..31], key[..31] + "g", key + "0"]
     for i, guess in guesses { replies.push(ask("thief-{i}", "resume ann {guess}")) }
 
-    changes = ["join ann", "drop 4 4 0", "drop 20 4 0", "drop 99 4 0"]
-    maps = ["map", "map grains", "map heat 4 4", "probe 4 4", "probe 99 4"]
-    lists = ["grains", "pools", "scores", "results", "wins", "scout ann"]
-    others = ["status", "help", "resume ann", "watch scores", "quit"]
+    changes: List<Text> = ["join ann", "drop 4 4 0", "drop 20 4 0", "drop 99 4 0"]
+    others: List<Text> = ["probe 99 4", "help", "resume ann", "watch scores", "quit"]
     for outsider in ["bob", "visitor"] {
-      for line in changes[..] + maps + lists + others { replies.push(ask(outsider, line)) }
+      for line in changes + every_question("4 4") + others { replies.push(ask(outsider, line)) }
     }
   })
 
@@ -327,7 +286,7 @@ test "a round or a break that's out of range is a bad option" {
 
 test "a watch keeps its pace through a break, and into the next round" {
   with_options("--width 16 --height 16 --round 4 --break 8", () => {
-    expect listen("a", "watch map\n", 9s) == [
+    expect summaries_within("a", "watch map\n", 9s) == [
       "ok owners at tick 0",
       "ok owners at tick 4; round 1 is over",
       "ok owners at tick 8; round 1 is over",
@@ -337,34 +296,6 @@ test "a watch keeps its pace through a break, and into the next round" {
   })
 }
 
-const game_of_cases = "--width 64 --height 64 --luck 3 --tick 10s --break 5"
-
-fn wait_for_tick(tick: Int) {
-  for _ in 0..40 {
-    if ask("visitor", "status").ends_with("ok tick {tick}") { return }
-    wait(5s)
-  }
-
-  panic("that tick never came")
-}
-
-// Sends a drop that isn't answered until the next tick.
-fn send_drop(name: Str, place: Str) { _ = write_bytes(name, "drop {place}\n", 1ms) }
-
-// What has already arrived on the connection.
-fn unread(connection: Str) -> Text {
-  write_bytes(connection, "", 1ms).bytes().utf8_lossy().trim_end()
-}
-
-// At tick 0, ann and bob join and drop a seed each.
-fn begin_cases() {
-  for name in ["ann", "bob"] { _ = join(name) }
-  send_drop("ann", "10 10 0")
-  send_drop("bob", "50 10 0")
-  wait_for_tick(1)
-  for name in ["ann", "bob"] { expect unread(name).starts_with("ok your seed took") }
-}
-
 const scores_at_10 = """
     1. ann has 42 points and holds 9 squares
     2. bob has 42 points and holds 9 squares
@@ -372,8 +303,8 @@ const scores_at_10 = """
   """
 
 test "three rounds, with a tie, opening seeds and a round that nobody wins" {
-  with_options("{game_of_cases} --round 10", () => {
-    begin_cases()
+  with_slow_clock(round_ticks: 10, () => {
+    ann_and_bob_sow()
     wait_for_tick(9)
     expect ask("ann", "results") == "ok 0 rounds"
     expect ask("ann", "wins") == "ok 0 winners"
@@ -447,8 +378,8 @@ test "three rounds, with a tie, opening seeds and a round that nobody wins" {
 }
 
 test "without rounds, the game goes on" {
-  with_options("{game_of_cases} --round 0", () => {
-    begin_cases()
+  with_slow_clock(round_ticks: 0, () => {
+    ann_and_bob_sow()
     wait_for_tick(10)
     expect ask("ann", "scores") == scores_at_10
     expect not ask("ann", "status").contains("round")
@@ -461,7 +392,7 @@ test "without rounds, the game goes on" {
 }
 
 test "a player who sets opening seeds on several connections at once has just one" {
-  with_options("{game_of_cases} --round 3", () => {
+  with_slow_clock(round_ticks: 3, () => {
     resume = join("ann")
     for i in 0..3 { _ = ask("client-{i}", resume) }
     _ = write_bytes("ann", "drop 0 0 0\ndrop 9 0 0\ndrop 18 0 0\n", 1ms)
@@ -479,10 +410,8 @@ test "a player who sets opening seeds on several connections at once has just on
   })
 }
 
-fn scout(name: Str) -> Text { ask("visitor", "scout {name}") }
-
 test "a visitor scouts players through a round, a break and the next opening" {
-  with_options("{game_of_cases} --round 10", () => {
+  with_slow_clock(round_ticks: 10, () => {
     for name in ["ann", "bob"] { _ = join(name) }
     expect scout("ANN") == """
         ann has 0 points and holds 0 squares
@@ -496,7 +425,7 @@ test "a visitor scouts players through a round, a break and the next opening" {
     send_drop("ann", "10 10 0")
     expect scout("ann").contains("ann has dropped no seed")
     wait_for_tick(1)
-    expect unread("ann").starts_with("ok your seed took")
+    expect already_received("ann").starts_with("ok your seed took")
     expect scout("ann") == """
         ann has 1 point and holds 1 square
         ann has 2 seeds and 0 wins
@@ -508,7 +437,7 @@ test "a visitor scouts players through a round, a break and the next opening" {
     send_drop("bob", "10 10 30")
     wait_for_tick(2)
     for name in ["ann", "bob"] {
-      expect unread(name) == "no 10,10 is already solid; you keep the seed"
+      expect already_received(name) == "no 10,10 is already solid; you keep the seed"
     }
 
     expect scout("ann").lines()[2] == "  ann last dropped at 10,10 at angle 0"
@@ -525,7 +454,7 @@ test "a visitor scouts players through a round, a break and the next opening" {
       ok bob at tick 4
       """
     wait_for_tick(8)
-    expect unread("watcher") == """
+    expect already_received("watcher") == """
         bob has 23 points and holds 10 squares
         bob has 1 seed and 0 wins
         bob last dropped at 30,20 at angle 45
@@ -565,8 +494,8 @@ test "a visitor scouts players through a round, a break and the next opening" {
 fn scouted_drop(viewer: Str, name: Str) -> Text { ask(viewer, "scout {name}").lines()[2].trim() }
 
 test "only its own player can scout an opening seed until it lands, even if it then hits another" {
-  with_options("{game_of_cases} --round 3", () => {
-    begin_cases()
+  with_slow_clock(round_ticks: 3, () => {
+    ann_and_bob_sow()
     _ = join("cy")
     wait_for_tick(3)
     for place in ["1 1 1", "30 20 45"] {
@@ -585,7 +514,7 @@ test "only its own player can scout an opening seed until it lands, even if it t
 
     send_drop("bob", "30 20 5")
     wait_for_tick(9)
-    expect unread("bob").starts_with("no another seed hit")
+    expect already_received("bob").starts_with("no another seed hit")
     expect scouted_drop("visitor", "ann") == "ann last dropped at 30,20 at angle 45"
     expect scouted_drop("visitor", "cy") == "cy last dropped at 30,20 at angle 45"
     expect scouted_drop("visitor", "bob") == "bob last dropped at 50,10 at angle 0"
@@ -595,8 +524,8 @@ test "only its own player can scout an opening seed until it lands, even if it t
 test "scouts who ask at once are told the same, and the game goes on as it would have" {
   var endings = List<List<Text>>()
   for scouts in [0, 3] {
-    with_options("{game_of_cases} --round 3", () => {
-      begin_cases()
+    with_slow_clock(round_ticks: 3, () => {
+      ann_and_bob_sow()
       for tick in 1..10 {
         wait_for_tick(tick)
         replies =
@@ -604,7 +533,7 @@ test "scouts who ask at once are told the same, and the game goes on as it would
         expect replies.all(reply => reply == scout("ann"))
       }
 
-      endings.push(["status", "map heat", "scores", "results"][..].map(line => ask("ann", line)))
+      endings.push(every_question("10 10").map(line => ask("ann", line)))
     })
   }
 
@@ -614,7 +543,7 @@ test "scouts who ask at once are told the same, and the game goes on as it would
 // All that bob and a visitor are told at each of `ticks`, once these opening seeds have been set.
 fn told_after_openings(openings: [(Str, Str)], ticks: [Int]) -> List<Text> {
   var replies = List<Text>()
-  with_options("{game_of_cases} --round 3", () => {
+  with_slow_clock(round_ticks: 3, () => {
     for name in ["ann", "bob"] { _ = join(name) }
     wait_for_tick(3)
     for (name, place) in openings {
@@ -622,12 +551,10 @@ fn told_after_openings(openings: [(Str, Str)], ticks: [Int]) -> List<Text> {
       if name == "bob" { replies.push(reply) }
     }
 
-    maps = ["map", "map grains", "map heat", "probe 10 10"]
-    lists = ["grains", "pools", "scores", "results", "wins", "status", "scout ann"]
     for tick in ticks {
       wait_for_tick(tick)
       for outsider in ["bob", "visitor"] {
-        for line in maps[..] + lists { replies.push(ask(outsider, line)) }
+        for line in every_question("10 10") { replies.push(ask(outsider, line)) }
       }
     }
   })
@@ -647,7 +574,7 @@ test "who set their opening seed first makes no difference" {
 }
 
 test "equal grains are listed and lettered by their owner's name" {
-  with_options("{game_of_cases} --round 10", () => {
+  with_slow_clock(round_ticks: 10, () => {
     for name in ["zed", "ann"] { _ = join(name) }
     send_drop("zed", "10 10 0")
     send_drop("ann", "50 10 0")
@@ -663,7 +590,7 @@ test "equal grains are listed and lettered by their owner's name" {
 }
 
 test "a player's equal grains are listed by where their seeds fell" {
-  with_options("{game_of_cases} --round 10", () => {
+  with_slow_clock(round_ticks: 10, () => {
     for name in ["zed", "ann"] { _ = join(name) }
     send_drop("zed", "10 10 0")
     wait_for_tick(2)
@@ -682,23 +609,11 @@ test "a player's equal grains are listed by where their seeds fell" {
 
 const too_many_drops = "no too many drops from your address; try later"
 
-// Sends all the lines at once, and returns their replies, which have one line each.
-fn ask_all(connection: Str, lines: Str) -> List<Text> {
-  count = lines.count("\n")
-  reply = write_bytes_until(
-    connection,
-    lines,
-    5s,
-    reply => reply.bytes().count(byte => byte == '\n') >= count,
-  )
-  reply.bytes().utf8_lossy().lines().map(line => copy line)
-}
-
 test "an address has 3,000 drops for all its players, and one more changes nothing" {
-  with_options("{game_of_cases} --round 10", () => {
+  with_slow_clock(round_ticks: 10, () => {
     for name in ["ann", "bob"] { _ = join(name) }
     wait_for_tick(10)
-    expect ask_all("ann", "drop 10 10 0\n".repeat(3000))
+    expect ask_repeatedly("ann", "drop 10 10 0", 3000)
       == List.filled(3000, "ok your opening seed is set for 10,10 at angle 0")
     expect ask("ann", "drop 20 20 0") == too_many_drops
     expect ask("bob", "drop 30 10 0") == too_many_drops
@@ -724,7 +639,7 @@ test "a drop is refused just if its address has tried 3,000 in the last hour" (v
   with_options("--width 16 --height 16 --tick 1m --round 1 --break 10000", () => {
     resumes = [join("ann"), join("bob")]
     wait(2m)
-    _ = ask_all("ann", "drop 99 1 0\n".repeat(2995))
+    _ = ask_repeatedly("ann", "drop 99 1 0", 2995)
 
     // The tries that were counted between waits. Two waits make more than an hour, and one doesn't.
     var counted: List<Int> = [2995]
@@ -746,7 +661,7 @@ test "a drop is refused just if its address has tried 3,000 in the last hour" (v
 }
 
 test "status gives the flask, the burner and the round, and the burner soon picks a goal" {
-  with_options("{game_of_cases} --round 10", () => {
+  with_slow_clock(round_ticks: 10, () => {
     expect ask("visitor", "status") == """
         the flask is 64 by 64, and freezes below 50.0 degrees
         the burner is at 12,44 with radius 8, heading for 12,44
@@ -760,18 +675,18 @@ test "status gives the flask, the burner and the round, and the burner soon pick
 }
 
 test "a player whose seed falls in warm liquid is told so, and keeps it" {
-  with_options("{game_of_cases} --round 10", () => {
+  with_slow_clock(round_ticks: 10, () => {
     _ = join("ann")
     wait_for_tick(3)
     send_drop("ann", "16 44 0")
     wait_for_tick(4)
-    expect unread("ann") == "no 16,44 is too warm; you keep the seed"
+    expect already_received("ann") == "no 16,44 is too warm; you keep the seed"
     expect ask("ann", "status").ends_with("\n  you have 3 seeds\nok tick 4")
   })
 }
 
 test "a bad map or watch is refused, and the connection stays open" {
-  with_options("{game_of_cases} --round 10", () => {
+  with_slow_clock(round_ticks: 10, () => {
     expect ask("a", "map 64 0") == "no that square is outside the flask"
     expect ask("a", "map 1000 0") == "no usage: map [LAYER] [X Y [SCALE]]"
     expect ask("a", "map 0 0 1001") == "no usage: map [LAYER] [X Y [SCALE]]"
@@ -784,21 +699,21 @@ test "a bad map or watch is refused, and the connection stays open" {
 }
 
 test "a player can resume in capitals, key and all" {
-  with_options("{game_of_cases} --round 10", () => {
+  with_slow_clock(round_ticks: 10, () => {
     expect ask("later", join("ann").upper_ascii()) == "ok welcome back, ann"
   })
 }
 
 test "a line may have 256 bytes before its LF or CR LF, and no more" {
   ending = each("", "\r")
-  with_options("{game_of_cases} --round 10", () => {
+  with_slow_clock(round_ticks: 10, () => {
     expect ask("a", "probe 0 0".pad_end(256) + ending) == "ok 0,0 is at 20.0 degrees: open liquid"
     expect ask("a", "probe 0 0".pad_end(257) + ending) == "no that line is too long"
   })
 }
 
 test "in rounds of one tick, status never says how an opening seed landed" {
-  with_options("{game_of_cases} --round 1", () => {
+  with_slow_clock(round_ticks: 1, () => {
     _ = join("ann")
     wait_for_tick(1)
     _ = ask("ann", "drop 10 10 30")
@@ -826,7 +741,7 @@ test "a small crystal can be missing from the largest flask's whole map, but sho
     _ = join("ann")
     send_drop("ann", "101 101 0")
     wait_for_tick(10)
-    expect unread("ann").starts_with("ok your seed took")
+    expect already_received("ann").starts_with("ok your seed took")
     expect ask("ann", "grains") == "  A ann's grain from 101,101 at angle 0: 9 squares\nok 1 grain"
     expect own_marks(ask("ann", "map")) == 0
     expect own_marks(ask("ann", "map 101 101 10")) == 3
