@@ -24,6 +24,7 @@ pub fn with_slow_clock(round_ticks: Int, scene: fn()) {
 // Reading replies
 
 pub const welcome = "ok welcome to Seeds in the Flask; try help\n"
+pub const slow_down = "no too many questions from your address; slow down"
 
 pub fn without_welcome(bytes: [u8]) -> Text { bytes.utf8_lossy().trim_prefix(welcome) }
 
