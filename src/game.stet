@@ -167,18 +167,15 @@ fn Game.visit_tables(edit self, edit visitor: Visitor) {
 
 pub fn share(take game: Game) -> SharedState<Game> { shared_state.new(game, Game.visit_tables) }
 
-pub table Refusal  | message: Str {
-  outside_flask    | "that square is outside the flask"
-  name_taken       | "that name is taken"
-  roster_full      | "the game is full"
-  too_many_joins   | "too many players have joined from your address; try later"
-  too_many_drops   | "too many drops from your address; try later"
-  too_many_queries | "too many questions from your address; slow down"
-  wrong_key        | "that name and key don't match"
-  not_joined       | "join first"
-  unknown_name     | "nobody has that name"
-  no_seeds         | "you have no seeds; wait for one to grow back"
-  already_falling  | "you already have a seed falling"
+pub table Refusal | message: Str {
+  outside_flask   | "that square is outside the flask"
+  name_taken      | "that name is taken"
+  roster_full     | "the game is full"
+  wrong_key       | "that name and key don't match"
+  not_joined      | "join first"
+  unknown_name    | "nobody has that name"
+  no_seeds        | "you have no seeds; wait for one to grow back"
+  already_falling | "you already have a seed falling"
 }
 
 pub fn Game.stage(self) -> Stage { @schedule.stage_at(@tick) }

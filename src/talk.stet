@@ -11,21 +11,13 @@ import ./command { BadCommand, Command, Query }
 import ./falling { DropId }
 import ./game { Game, Refusal, Shared }
 import ./grain { Grain, PlayerId }
+import ./quota { OverLimit, Quota }
 import ./report { no, ok }
 import ./roster { Name }
 
 const max_line_size = 256
 const ticks_per_frame = 4
 const idle_timeout = 30m  // Crystals are slow, so players may sit back for a while.
-
-// Each name comes with seeds, and takes a place on the roster.
-const joins: rate.Rate = rate.Rate { name: "joins", n: 100, per: 1h }
-
-// A drop puts off lapsing, so without this one address could keep a whole roster's names in play.
-const drops: rate.Rate = rate.Rate { name: "drops", n: 3000, per: 1h }
-
-// Maps share the clock's core, so a flood of them would slow the game for everyone.
-const queries: rate.Rate = rate.Rate { name: "queries", n: 100, burst: 300 }
 
 pub fn options(budget: Budget) -> listener.Options {
   listener.Options {
@@ -43,7 +35,7 @@ pub fn options(budget: Budget) -> listener.Options {
 
 data Watch { query: Query, due_tick: Int }
 
-type Session { address: Text, budget: Budget, player: PlayerId? = none, watch: Watch? = none }
+type Session { quota: Quota, player: PlayerId? = none, watch: Watch? = none }
 
 pub fn handle_connection(edit connection: listener.Connection, budget: Budget) {
   // A connection drops seeds only for a player whom it has joined as, or whose key it has given.
@@ -52,7 +44,8 @@ pub fn handle_connection(edit connection: listener.Connection, budget: Budget) {
       or any Game.resume(_, _, _) returned id { id == seed.owner }
   }
 
-  var session = Session { address: "{connection.source()}", budget }
+  quota = Quota { address: "{connection.source()}", max_addresses: budget.addresses }
+  var session = Session { quota }
   connection.send(ok("welcome to Seeds in the Flask; try help"))
   loop {
     request = session.next_request(edit connection) catch BadCommand { hint } {
@@ -61,9 +54,13 @@ pub fn handle_connection(edit connection: listener.Connection, budget: Budget) {
     }
 
     if request is :drop(_, _) { connection.flush() }  // Earlier replies needn't wait for the tick.
-    reply = session.run(request) catch Refusal(refusal) {
-      if refusal is :wrong_key { return connection.send(no(refusal.message)) }
-      no(refusal.message)
+    reply = session.run(request) catch failure {
+      match failure {
+        Refusal(:wrong_key) => return connection.send(no(Refusal.wrong_key.message))
+        Refusal(refusal) => no(refusal.message)
+        OverLimit { limit } => no(limit.message)
+        listener.EndReason(reason) => fail reason
+      }
     }
 
     connection.send(reply)
@@ -78,7 +75,7 @@ fn Session.next_request(edit self, edit connection: listener.Connection) -> Comm
     bytes = if @watch.take() is some(watch) {
       connection.idle_timeout = forever
       connection.read_line_or(max_line_size, ticked, () => current_tick() >= watch.due_tick) else {
-        @schedule(watch.query)  // The watch goes on, even if this frame is refused.
+        @set_watch(watch.query)  // The watch goes on, even if this frame is refused.
         return :show(watch.query)
       }
     } else {
@@ -91,7 +88,7 @@ fn Session.next_request(edit self, edit connection: listener.Connection) -> Comm
   }
 }
 
-fn Session.schedule(edit self, query: Query) {
+fn Session.set_watch(edit self, query: Query) {
   @watch = Watch { query, due_tick: current_tick() + ticks_per_frame }
 }
 
@@ -102,7 +99,7 @@ fn Session.run(edit self, request: Command) -> Text {
   claim before Game.drop(_, _) {
     any rate.spend(limit, address, count) returned is_allowed {
       is_allowed
-        and address == old @address
+        and address == old @quota.address
         and count == 1
         and limit.n == 3000
         and limit.per == 1h
@@ -118,32 +115,27 @@ fn Session.run(edit self, request: Command) -> Text {
     }
     :drop(origin, angle) => {
       owner = @player else fail Refusal.not_joined
-      if not @spend(drops) { fail Refusal.too_many_drops }
+      @quota.count(:drops)
       drop(Grain { owner, origin, angle })
     }
     :help => ok("help", command.help_lines())
     :show(query) => @answer(query)
     :watch(query) => {
       frame = @answer(query)
-      @schedule(query)
+      @set_watch(query)
       frame
     }
     :quit => ok("goodbye")
   }
 }
 
-// Addresses beyond the budget's number share their counts, so they may reach a limit early.
-fn Session.spend(self, limit: rate.Rate) -> Bool {
-  rate.spend(rate.Rate { ..limit, max_keys: @budget.addresses }, @address, 1)
-}
-
 fn Session.answer(self, query: Query) -> Text {
-  if not @spend(queries) { fail Refusal.too_many_queries }
+  @quota.count(:queries)
   shared_state.read(Shared, game => report.answer(game, query, @player))
 }
 
 fn Session.join(edit self, name: Name) -> Text {
-  if not @spend(joins) { fail Refusal.too_many_joins }
+  @quota.count(:joins)
   key = codec.hex(Random.bytes(16))
   @player = shared_state.change(Shared, (game, _) => game.join(name, key))
   ok("joined; to return: resume {name} {key}")
