@@ -55,7 +55,7 @@ fn Window.y_of(self, row: Int) -> Int { @top + row * @scale }
 
 // Returns a ruler of x, the rows with their y, and a legend.
 pub fn draw(game: Game, layer: Layer, focus: Focus?, viewer: PlayerId?) -> List<Text> {
-  grid = game.flask.grid
+  grid = game.board.flask.grid
   window = if focus is some(close_up) { around(grid, close_up) } else { whole_flask(grid) }
   columns = min(max_columns, (2 * (grid.width - window.left)).ceil_div(window.scale))
   rows = min(max_rows, (grid.height - window.top).ceil_div(window.scale))
@@ -110,18 +110,18 @@ fn mark(game: Game, layer: Layer, spot: Spot, viewer: PlayerId?) -> u8 {
   match layer {
     :owners => owner_mark(game, spot, viewer)
     :grains => grain_mark(game, spot)
-    :heat => heat_mark(game.flask.at(spot).temperature)
+    :heat => heat_mark(game.board.flask.at(spot).temperature)
   }
 }
 
 fn owner_mark(game: Game, spot: Spot, viewer: PlayerId?) -> u8 {
-  square = game.flask.at(spot)
-  if game.burner.flame.covers(spot) { return '*' }
+  square = game.board.flask.at(spot)
+  if game.board.burner.flame.covers(spot) { return '*' }
   if square.grain() is some(grain) {
     return if grain.owner == viewer { '#' } else { game.player(grain.owner).name[0].upper_ascii() }
   }
 
-  if game.pool_at(spot) is some(pool) {
+  if game.board.pool_at(spot) is some(pool) {
     holder = pool.holder else return ':'
     return if holder == viewer { '+' } else { game.player(holder).name[0] }
   }
@@ -130,9 +130,9 @@ fn owner_mark(game: Game, spot: Spot, viewer: PlayerId?) -> u8 {
 }
 
 fn grain_mark(game: Game, spot: Spot) -> u8 {
-  grain = game.flask.at(spot).grain()
-    else return if game.pool_at(spot) is none { blank } else { 'o' }
-  largest = game.grains.leaders
+  grain = game.board.flask.at(spot).grain()
+    else return if game.board.pool_at(spot) is none { blank } else { 'o' }
+  largest = game.board.grains.leaders
   if largest.find_where(entry => entry.grain == grain) is some(at) { grain_marks[at] } else { '%' }
 }
 

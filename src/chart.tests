@@ -41,8 +41,11 @@ test "a pool is marked for its holder" {
   var game = Game(Grid { width: 32, height: 24 }, 1)
   ann = game.join("ann", "key")
   _ = game.drop(Grain { owner: ann, origin: Spot { x: 8, y: 8 }, angle: 45 })
-  while game.survey.pools.leaders.is_empty() and game.flask.tick < 300 { game.advance() }
-  pool = game.survey.pools.leaders[0].start
+  while game.board.survey.pools.leaders.is_empty() and game.board.flask.tick < 300 {
+    game.advance()
+  }
+
+  pool = game.board.survey.pools.leaders[0].start
   expect owner_mark(game, pool, ann) == '+'
   expect owner_mark(game, pool, none) == 'a'
 }

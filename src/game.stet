@@ -1,7 +1,8 @@
 // The state that all connections share.
 import shared_state { SharedState, Table, Visitor }
+import ./board { Board }
 import ./burner { Burner }
-import ./census { GrainArea, rank_grains }
+import ./census { rank_grains }
 import ./counter
 import ./falling { Drop, DropId, Drops, are_payable, falling_seed, has_seed_falling, is_payable }
 import ./flask { Flask, Landing }
@@ -13,7 +14,6 @@ import ./results { Results }
 import ./roster { Name, Player, Roster }
 import ./schedule { Schedule, Stage, no_rounds }
 import ./shortlist { Shortlist }
-import ./survey { Pool, Survey }
 import ./territory { ground_held, owns_solid }
 
 pub shared port Shared = SharedState<Game>
@@ -22,10 +22,7 @@ pub shared port Shared = SharedState<Game>
 pub type Game {
   schedule: Schedule,
   pub readonly tick: Size = 0,
-  pub readonly flask: Frozen<Flask>,
-  pub readonly survey: Frozen<Survey>,
-  pub readonly grains: Frozen<Shortlist<GrainArea>> = Frozen.of(Shortlist {}),
-  pub readonly burner: Burner,
+  pub readonly board: Frozen<Board>,
   pub readonly roster: Roster = Roster(),
   pub readonly results: Results = Results(),
   keyring: Keyring = Keyring(),
@@ -34,18 +31,18 @@ pub type Game {
   next_drop_id: DropId = 0,
 }
   // The flask's own time stands still in a break.
-  claim @is_in_break() or @flask.tick == @tick
-  // The pools and territories are those of the flask and the flame that players are shown.
-  claim identical(@survey.value, Survey(@flask.value, @burner.flame))
+  claim @is_in_break() or @board.flask.tick == @tick
   // Whoever has solid has a territory, and is on the roster.
   claim every id: PlayerId {
-    if owns_solid(@flask.value, id) { @survey.territories.has(id) and @roster.get(id) is not none }
+    if owns_solid(@board.flask, id) {
+      @board.survey.territories.has(id) and @roster.get(id) is not none
+    }
   }
   claim every id: DropId {
     if @drops.has(id) { id < @next_drop_id }
   }
   // An ordinary seed falls only in a round, and not while its player's opening seed waits.
-  claim are_payable(@drops, @roster, @flask.value)
+  claim are_payable(@drops, @roster, @board.flask)
   claim every id: DropId {
     if falling_seed(@drops, id) is some(seed) {
       not @is_in_break()
@@ -57,9 +54,10 @@ pub type Game {
   // An opening seed waits only until a fresh flask's first tick, when its player can pay for it.
   claim every owner: PlayerId {
     if @openings.waiting(owner) is some(seed) {
-      @flask.grid.has(seed.origin)
+      @board.flask.grid.has(seed.origin)
         and @roster.get(owner) is not none
-        and (@is_in_break() or (@flask.is_fresh() and is_payable(seed, @roster, @flask.value)))
+        and (@is_in_break()
+          or (@board.flask.is_fresh() and is_payable(seed, @roster, @board.flask)))
     }
   }
   // Only a tick changes the flask, a score, a pouch, a count of wins, a landed drop or the results.
@@ -85,10 +83,7 @@ spec fn Game.keeps_keys(self, before: Game) -> Bool {
 
 spec fn Game.stands_as(self, before: Game) -> Bool {
   @tick == before.tick
-    and identical(@flask, before.flask)
-    and identical(@survey, before.survey)
-    and identical(@grains, before.grains)
-    and identical(@burner, before.burner)
+    and identical(@board, before.board)
     and identical(@results, before.results)
     and every id: PlayerId {
       if before.roster.get(id) is some(was) and @roster.get(id) is some(player) {
@@ -102,19 +97,17 @@ spec fn Game.stands_as(self, before: Game) -> Bool {
 
 // A tick of a break changes nothing, except that the last gives everyone a fresh start.
 spec fn Game.has_rested_from(self, before: Game) -> Bool {
-  identical(@burner, before.burner)
+  identical(@board.burner, before.board.burner)
     and identical(@keyring, before.keyring)
     and identical(@openings, before.openings)
     and identical(@drops, before.drops)
     and @next_drop_id == before.next_drop_id
     and if @is_in_break() {
-      identical(@flask, before.flask)
-        and identical(@grains, before.grains)
-        and identical(@roster, before.roster)
+      identical(@board, before.board) and identical(@roster, before.roster)
     } else {
-      identical(@flask.value, Flask(before.flask.grid, @tick))
-        and @flask.is_fresh()
-        and @grains.value == Shortlist {}
+      identical(@board.flask, Flask(before.board.flask.grid, @tick))
+        and @board.flask.is_fresh()
+        and @board.grains == Shortlist {}
         and @roster.is_reset_from(before.roster)
     }
 }
@@ -123,10 +116,7 @@ pub spec fn Game.differs_only_in_keys(self, other: Game) -> Bool {
   @schedule == other.schedule
     and @tick == other.tick
     and identical(@roster, other.roster)
-    and identical(@flask, other.flask)
-    and identical(@survey, other.survey)
-    and identical(@grains, other.grains)
-    and identical(@burner, other.burner)
+    and identical(@board, other.board)
     and identical(@results, other.results)
     and identical(@openings, other.openings)
     and identical(@drops, other.drops)
@@ -138,10 +128,7 @@ pub spec fn Game.differs_only_in_opening(self, other: Game, owner: PlayerId) -> 
   @schedule == other.schedule
     and @tick == other.tick
     and identical(@roster, other.roster)
-    and identical(@flask, other.flask)
-    and identical(@survey, other.survey)
-    and identical(@grains, other.grains)
-    and identical(@burner, other.burner)
+    and identical(@board, other.board)
     and identical(@results, other.results)
     and identical(@keyring, other.keyring)
     and identical(@drops, other.drops)
@@ -152,10 +139,7 @@ pub spec fn Game.differs_only_in_opening(self, other: Game, owner: PlayerId) -> 
 }
 
 pub fn Game.new(grid: Grid, luck: Int, schedule: Schedule = no_rounds) -> Game {
-  flask = Flask(grid)
-  burner = Burner(grid, luck)
-  survey = Survey(flask, burner.flame)
-  Game { schedule, flask: Frozen.of(flask), survey: Frozen.of(survey), burner }
+  Game { schedule, board: Frozen.of(Board(grid, Burner(grid, luck), 0)) }
 }
 
 fn Game.visit_tables(edit self, edit visitor: Visitor) {
@@ -183,17 +167,15 @@ pub fn Game.stage(self) -> Stage { @schedule.stage_at(@tick) }
 pub fn Game.is_in_break(self) -> Bool { @stage() is :over(_, _) }
 
 pub fn Game.check_inside(self, spot: Spot) {
-  if not @flask.grid.has(spot) { fail Refusal.outside_flask }
+  if not @board.flask.grid.has(spot) { fail Refusal.outside_flask }
 }
-
-pub fn Game.pool_at(self, spot: Spot) -> Pool? { @survey.pool_at(@flask.grid.index(spot)) }
 
 pub fn Game.join(edit self, name: Name, key: Str) -> PlayerId {
   claim if not (old @roster).has_name(name) and not (old @roster).is_full() { succeeds }
 
   // A newcomer never steps into another player's place.
   claim if succeeds {
-    (old @roster).get(result) is none and not owns_solid(@flask.value, result)
+    (old @roster).get(result) is none and not owns_solid(@board.flask, result)
   }
 
   claim if succeeds {
@@ -202,7 +184,7 @@ pub fn Game.join(edit self, name: Name, key: Str) -> PlayerId {
       and player.score == 0
       and player.wins == 0
       and player.last_landed is none
-      and player.pouch.seeds(@flask.tick) == 3
+      and player.pouch.seeds(@board.flask.tick) == 3
   }
 
   // Nobody is replaced while their seed is falling, or their opening seed waits.
@@ -212,7 +194,7 @@ pub fn Game.join(edit self, name: Name, key: Str) -> PlayerId {
   if @roster.has_name(name) { fail Refusal.name_taken }
   if @roster.is_full() {
     replaced = @roster.make_room(@tick, id => {
-      @survey.territories.has(id) or @openings.waiting(id) is not none
+      @board.survey.territories.has(id) or @openings.waiting(id) is not none
     })
 
     if replaced is some(leaver) {
@@ -245,7 +227,7 @@ pub fn Game.player(self, id: PlayerId) -> read Player {
 }
 
 // This goes by the flask's time, so no seed grows back in a break.
-pub fn Game.seeds_left(self, id: PlayerId) -> Int { @player(id).pouch.seeds(@flask.tick) }
+pub fn Game.seeds_left(self, id: PlayerId) -> Int { @player(id).pouch.seeds(@board.flask.tick) }
 
 // What the game did with a drop.
 pub type Dropped = set_as_opening | falling(DropId)
@@ -254,10 +236,10 @@ pub fn Game.drop(edit self, seed: Grain) -> Dropped {
   // It's accepted just if it's over the flask, and it's a break or the player has a seed and none
   // falling.
   claim succeeds
-    == (@flask.grid.has(seed.origin)
+    == (@board.flask.grid.has(seed.origin)
       and (old @roster).get(seed.owner) is some(player)
       and (@is_in_break()
-        or (player.pouch.seeds(@flask.tick) > 0
+        or (player.pouch.seeds(@board.flask.tick) > 0
           and (old @openings).waiting(seed.owner) is none
           and every other: DropId { falling_seed(old @drops, other)?.owner != seed.owner })))
   claim if fails { identical(self, old self) }
@@ -286,7 +268,7 @@ pub fn Game.drop(edit self, seed: Grain) -> Dropped {
 
 // This needs no seed in the pouch, which is full again by the time that it lands.
 fn Game.set_opening(edit self, seed: Grain) -> Dropped {
-  proved require @is_in_break() and @flask.grid.has(seed.origin)
+  proved require @is_in_break() and @board.flask.grid.has(seed.origin)
 
   @roster.put_off_lapsing(seed.owner, @tick)
   @openings.set(seed)
@@ -295,7 +277,7 @@ fn Game.set_opening(edit self, seed: Grain) -> Dropped {
 
 // Seeds wait for the next tick and land together, so being quicker within a tick gains nothing.
 fn Game.let_fall(edit self, seed: Grain) -> Dropped {
-  proved require not @is_in_break() and @flask.grid.has(seed.origin)
+  proved require not @is_in_break() and @board.flask.grid.has(seed.origin)
 
   if @seeds_left(seed.owner) <= 0 { fail Refusal.no_seeds }
 
@@ -353,16 +335,18 @@ pub fn Game.advance(edit self) {
 
   // The flask has one tick, with all the seeds that were falling and the flame where it now is.
   claim if is_played {
-    identical(@flask.value, before.flask.next(before.falling_seeds(), @burner.flame))
+    identical(@board.flask, before.board.flask.next(before.falling_seeds(), @board.burner.flame))
   }
 
-  claim if is_played { identical(@grains.value, rank_grains(@flask.value, @roster)) }
+  claim if is_played {
+    identical(@board.grains, rank_grains(@board.flask, before.roster))
+  }
 
   // Each player scores the ground that they then hold.
   claim every id: PlayerId {
     if is_played and before.roster.get(id) is some(was) {
       @roster.get(id) is some(player)
-        and player.score == was.score + ground_held(@flask.value, @burner.flame, id)
+        and player.score == was.score + ground_held(@board.flask, @board.burner.flame, id)
     }
   }
 
@@ -371,11 +355,11 @@ pub fn Game.advance(edit self) {
     if is_played and before.roster.get(id) is some(was) and @roster.get(id) is some(player) {
       dropped = before.falling_seeds()
       has_taken = any seed in dropped {
-        seed.owner == id and before.flask.should_take(dropped, seed)
+        seed.owner == id and before.board.flask.should_take(dropped, seed)
       }
 
       if has_taken {
-        player.pouch.seeds(@flask.tick) == was.pouch.seeds(@flask.tick) - 1
+        player.pouch.seeds(@board.flask.tick) == was.pouch.seeds(@board.flask.tick) - 1
       } else {
         player.pouch == was.pouch
       }
@@ -386,7 +370,7 @@ pub fn Game.advance(edit self) {
   claim every id: DropId {
     if is_played and falling_seed(before.drops, id) is some(seed) {
       @drops.get(id)?.landing is some(landing)
-        and (landing is :took) == before.flask.should_take(before.falling_seeds(), seed)
+        and (landing is :took) == before.board.flask.should_take(before.falling_seeds(), seed)
     }
   }
 
@@ -395,7 +379,7 @@ pub fn Game.advance(edit self) {
     if is_played and @is_in_break() {
       @openings.get(owner) is none
     } else if is_played and before.openings.waiting(owner) is some(seed) {
-      takes = before.flask.should_take(before.falling_seeds(), seed)
+      takes = before.board.flask.should_take(before.falling_seeds(), seed)
       @openings.get(owner) == Drop { seed, landing: if takes { :took } else { :collided } }
     } else {
       @openings.get(owner) == before.openings.get(owner)
@@ -404,7 +388,7 @@ pub fn Game.advance(edit self) {
 
   // A seed becomes its player's last drop as it lands, if it takes or is an opening seed.
   claim every seed in before.falling_seeds() {
-    counts = before.flask.should_take(before.falling_seeds(), seed)
+    counts = before.board.flask.should_take(before.falling_seeds(), seed)
       or before.openings.waiting(seed.owner) == seed
     @roster.last_landed(seed.owner)
       == if is_played and counts { seed } else { before.roster.last_landed(seed.owner) }
@@ -437,15 +421,14 @@ pub fn Game.advance(edit self) {
   if @is_in_break() { return @rest() }
 
   seeds = @falling_seeds()
-  @openings.land(edit @roster, @flask.value, seeds)
-  falling.land(edit @drops, edit @roster, @flask.value, seeds)
-  @burner.wander(@flask.grid, @flask.squares, @flask.next_tick())
-  @flask = Frozen.of(@flask.next(seeds, @burner.flame))
-  @tick = @flask.tick
-  @survey = Frozen.of(Survey(@flask.value, @burner.flame))
+  next_board = @board.next(seeds, @roster)
+  @openings.land(edit @roster, @board.flask, seeds)
+  falling.land(edit @drops, edit @roster, @board.flask, seeds)
+  @board = Frozen.of(next_board)
+  @tick = @board.flask.tick
   prove every id: PlayerId {
-    if owns_solid(@flask.value, id) {
-      owns_solid(before.flask.value, id) or any seed in seeds { seed.owner == id }
+    if owns_solid(@board.flask, id) {
+      owns_solid(before.board.flask, id) or any seed in seeds { seed.owner == id }
     }
   }
 
@@ -454,14 +437,12 @@ pub fn Game.advance(edit self) {
   }
 
   prove every seed in seeds { before.roster.get(seed.owner) is not none }
-  @roster.add_scores(@survey.territories)
+  @roster.add_scores(@board.survey.territories)
   if @schedule.stage_at(@tick) is :over(round, _) {
     @roster.award_wins()
     @results.record(round, @roster)
     @openings.forget_all()
   }
-
-  @grains = Frozen.of(rank_grains(@flask.value, @roster))
 }
 
 // A tick of a break. The last one opens the next round.
@@ -472,8 +453,6 @@ fn Game.rest(edit self) {
   @tick = counter.tick_after(@tick, 1)
   if @schedule.stage_at(@tick) is :over(_, _) { return }
 
-  @flask = Frozen.of(Flask(@flask.grid, @tick))
-  @survey = Frozen.of(Survey(@flask.value, @burner.flame))
-  @grains = Frozen.of(Shortlist {})
+  @board = Frozen.of(Board(@board.flask.grid, @board.burner, @tick))
   @roster.start_round()
 }

@@ -43,18 +43,18 @@ data Account { id: PlayerId, credit: Int = 120, score: Int = 0, falling: (DropId
 
 fn advance_both(edit game: Game, edit accounts: List<Account>) {
   game.advance()
-  (bodies, _) = flood.find_bodies(game.flask.value, game.burner.flame)
+  (bodies, _) = flood.find_bodies(game.board.flask, game.board.burner.flame)
   for edit account in accounts {
     account.credit = min(account.credit + 1, 120)
     if account.falling.take() is some((id, seed)) {
       took = game.landing(id) == :took
       if took { account.credit -= 40 }
-      if took and not game.burner.flame.covers(seed.origin) {
-        expect game.flask.at(seed.origin).grain() == seed
+      if took and not game.board.burner.flame.covers(seed.origin) {
+        expect game.board.flask.at(seed.origin).grain() == seed
       }
     }
 
-    solid = game.flask.squares.count(square => square.grain()?.owner == account.id)
+    solid = game.board.flask.squares.count(square => square.grain()?.owner == account.id)
     pooled = bodies.filter(body => body.holder == account.id).sum(pool => pool.area)
     account.score += solid + pooled
     expect game.player(account.id).score == account.score
@@ -95,7 +95,7 @@ test "a seed in the flame's warm liquid is free" {
   var game = Game(small, 1)
   ann = game.join("ann", "key")
   for _ in 0..3 { game.advance() }
-  id = game.drop_in_round(Grain { owner: ann, origin: game.burner.flame.center, angle: 0 })
+  id = game.drop_in_round(Grain { owner: ann, origin: game.board.burner.flame.center, angle: 0 })
   game.advance()
   expect game.landing(id) == :too_warm
   expect game.seeds_left(ann) == 3
@@ -104,9 +104,9 @@ test "a seed in the flame's warm liquid is free" {
 test "the burner has an eighth of the shorter side, and roams on every other tick" (luck: u8) {
   var game = Game(Grid { width: 40, height: 24 }, luck), visited = Set<Spot>()
   for tick in 1..=100 {
-    from = copy game.burner.flame.center
+    from = copy game.board.burner.flame.center
     game.advance()
-    flame = game.burner.flame
+    flame = game.board.burner.flame
     expect flame.radius == 3
     expect (flame.center.x - from.x).abs() + (flame.center.y - from.y).abs() <= 1 - tick % 2
     visited.add(flame.center)
@@ -123,7 +123,7 @@ test "the burner gets round to melting most of the ground" {
   var frozen = Set<Int>(), freed = Set<Int>()
   for _ in 0..1000 {
     game.advance()
-    for at, square in game.flask.squares {
+    for at, square in game.board.flask.squares {
       if square.is_solid() { frozen.add(at) } else if frozen.has(at) { freed.add(at) }
     }
   }
@@ -136,8 +136,8 @@ test "a last drop stays when its crystal melts" {
   seed = Grain { owner: game.join("ann", "key"), origin: Spot { x: 8, y: 8 }, angle: 0 }
   _ = game.drop(seed)
   game.advance()
-  expect game.flask.at(seed.origin).grain() == seed
-  while game.flask.at(seed.origin).is_solid() { game.advance() }
+  expect game.board.flask.at(seed.origin).grain() == seed
+  while game.board.flask.at(seed.origin).is_solid() { game.advance() }
   expect game.last_drop(seed.owner, none) == seed
 }
 
@@ -153,12 +153,13 @@ test "a break keeps everything as it ended, and the next round keeps none of it"
   ended = copy game
   expect ended.player(ann).score > 0 and ended.seeds_left(ann) < 2
   while game.tick < 64 { game.advance() }
-  expect game.flask.squares == ended.flask.squares
+  expect game.board.flask.squares == ended.board.flask.squares
   expect game.player(ann) == ended.player(ann) and game.seeds_left(ann) == ended.seeds_left(ann)
 
   game.advance()
-  expect game.flask.squares == Flask(small).squares and game.grains.value == Shortlist {}
-  expect game.burner.flame == ended.burner.flame and game.burner.goal == ended.burner.goal
+  expect game.board.flask.squares == Flask(small).squares and game.board.grains == Shortlist {}
+  expect game.board.burner.flame == ended.board.burner.flame
+    and game.board.burner.goal == ended.board.burner.goal
   expect game.player(ann).score == 0 and game.seeds_left(ann) == 3
   expect game.resume("ann", "key") == ann
 }
@@ -231,11 +232,12 @@ fn Contest.play(edit self, before: Flask, game: Game) {
         and origins.count(origin => origin == seed.origin) == 1 {
       entrant.seeds -= 1
       entrant.last_ok = seed
-      expect game.burner.flame.covers(seed.origin) or game.flask.at(seed.origin).grain() == seed
+      expect game.board.burner.flame.covers(seed.origin)
+        or game.board.flask.at(seed.origin).grain() == seed
     }
 
     entrant.shown = entrant.last_ok
-    entrant.score += game.survey.territory(entrant.id)
+    entrant.score += game.board.survey.territory(entrant.id)
   }
 }
 
@@ -297,9 +299,9 @@ test "rounds agree with a plain model" (
       }
       :hang_up(_) => {}
       :pass(ticks) => for _ in 0..ticks {
-        before = copy game.flask
+        before = copy game.board
         game.advance()
-        model.follow_tick(before.value, game)
+        model.follow_tick(before.flask, game)
         model.expect_same(game)
       }
     }
@@ -328,7 +330,7 @@ test "what's kept of a flask takes 78 bytes a square at most, however crowded it
   }
 
   game.advance()
-  kept = size_of((game.flask, game.survey, game.grains))
-  for_players = size_of(game.survey.territories)  // The roster's limit bounds this.
+  kept = size_of(game.board)
+  for_players = size_of(game.board.survey.territories)  // The roster's limit bounds this.
   expect kept - for_players <= 78 * grid.area()
 }

@@ -69,10 +69,10 @@ fn map(game: Game, layer: Layer, focus: Focus?, viewer: PlayerId?) -> Text {
 
 fn probe(game: Game, spot: Spot) -> Text {
   game.check_inside(spot)
-  square = game.flask.at(spot)
+  square = game.board.flask.at(spot)
   what = if square.grain() is some(grain) {
     describe_grain(game, grain)
-  } else if game.pool_at(spot) is some(pool) {
+  } else if game.board.pool_at(spot) is some(pool) {
     "a pool of {describe_pool(game, pool)}"
   } else {
     "open liquid"
@@ -94,19 +94,19 @@ fn squares(count: Int) -> Text { count.with_noun("square", "squares") }
 
 fn grains(game: Game) -> Text {
   var lines = List<Text>()
-  for at, entry in game.grains.leaders {
+  for at, entry in game.board.grains.leaders {
     lines.push("{Char(grain_marks[at])} {describe_grain(game, entry.grain)}: {squares(entry.area)}")
   }
 
-  ok(game.grains.total.with_noun("grain", "grains"), lines)
+  ok(game.board.grains.total.with_noun("grain", "grains"), lines)
 }
 
 fn pools(game: Game) -> Text {
-  lines = game.survey.pools.leaders.map(body => {
+  lines = game.board.survey.pools.leaders.map(body => {
     "at {body.start}: {describe_pool(game, Pool { area: body.area, holder: body.holder })}"
   })
 
-  ok(game.survey.pools.total.with_noun("pool", "pools"), lines)
+  ok(game.board.survey.pools.total.with_noun("pool", "pools"), lines)
 }
 
 // Lists the leaders, and the viewer too, however far behind.
@@ -132,7 +132,7 @@ fn scores(game: Game, viewer: PlayerId?) -> Text {
 fn standing(game: Game, id: PlayerId) -> Text {
   player = game.player(id)
   points = player.score.with_noun("point", "points")
-  "{player.name} has {points} and holds {squares(game.survey.territory(id))}"
+  "{player.name} has {points} and holds {squares(game.board.survey.territory(id))}"
 }
 
 fn results(game: Game) -> Text {
@@ -176,11 +176,11 @@ fn describe_last_drop(last_drop: Grain?) -> Text {
 }
 
 fn status(game: Game, viewer: PlayerId?) -> Text {
-  grid = game.flask.grid
-  flame = game.burner.flame
+  grid = game.board.flask.grid
+  flame = game.board.burner.flame
   var lines: List<Text> = [
     "the flask is {grid.width} by {grid.height}, and freezes below {degrees(freezing_point)} degrees",
-    "the burner is at {flame.center} with radius {flame.radius}, heading for {game.burner.goal}",
+    "the burner is at {flame.center} with radius {flame.radius}, heading for {game.board.burner.goal}",
   ]
 
   match game.stage() {

@@ -74,12 +74,12 @@ test "the map and the probes show the territory that the scores give" (luck: u8,
     if is_solid or is_pool { held += 1 }
 
     mark = rows[1 + spot.y][6 + 2 * spot.x]
-    if game.burner.flame.covers(spot) {
+    if game.board.burner.flame.covers(spot) {
       expect mark == '*' and not is_pool
     } else {
       expect (mark == '#') == is_solid and (mark == '+') == is_pool
       expect (mark == '.')
-        == (probed.contains("open liquid") and game.flask.at(spot).temperature < 50_000)
+        == (probed.contains("open liquid") and game.board.flask.at(spot).temperature < 50_000)
     }
   }
 
@@ -91,9 +91,9 @@ test "liquid in the flame isn't called a pool" {
   _ = game.drop(Grain { owner: game.enter("ann"), origin: Spot { x: 18, y: 12 }, angle: 45 })
   for _ in 0..400 {
     game.advance()
-    for at in 0..game.flask.grid.area() {
-      spot = game.flask.grid.spot(at)
-      if game.burner.flame.covers(spot) {
+    for at in 0..game.board.flask.grid.area() {
+      spot = game.board.flask.grid.spot(at)
+      if game.board.burner.flame.covers(spot) {
         expect not answer(game, :probe(spot), none).contains("trapped")
       }
     }
@@ -204,7 +204,7 @@ fn crowded_game(luck: u8) -> Game {
 
 test "grains are listed and lettered by area, name, and the seed's y, x and angle" (luck: u8) {
   game = crowded_game(luck)
-  solid = game.flask.squares.filter_map(square => square.grain())
+  solid = game.board.flask.squares.filter_map(square => square.grain())
   all = Set.of(solid).keys().sorted_by(grain => {
     name = copy game.player(grain.owner).name
     (-solid.count(other => other == grain), name, grain.origin.y, grain.origin.x, grain.angle)
@@ -219,7 +219,7 @@ test "grains are listed and lettered by area, name, and the seed's y, x and angl
   expect answer(game, :grains, none) == ok("{all.size} grains", lines)
 
   rows = answer(game, :map(:grains, none), none).lines().map(line => copy line)
-  for at, square in game.flask.squares {
+  for at, square in game.board.flask.squares {
     grain = square.grain() else continue
     letter: u8 = if listed.find(grain) is some(place) { 'A' + u8(place) } else { '%' }
     expect rows[1 + at / 16][6 + 2 * (at % 16)] == letter
@@ -228,7 +228,7 @@ test "grains are listed and lettered by area, name, and the seed's y, x and angl
 
 test "pools are listed by area, and then by the listed square's y and x" (luck: u8) {
   game = crowded_game(luck)
-  all = flood.find_bodies(game.flask.value, game.burner.flame).0
+  all = flood.find_bodies(game.board.flask, game.board.burner.flame).0
     .filter(body => body.is_trapped)
     .sorted_by(pool => (-pool.area, pool.start.y, pool.start.x))
   lines = all.first_items(20).map(pool => {

@@ -146,7 +146,7 @@ pub fn breaks_ignore_opening(edit a: Game, edit b: Game, owner: PlayerId) -> Pro
   a.advance()
   b.advance()
   prove a.stage() == b.stage()
-  prove identical(a.flask, b.flask) and identical(a.roster, b.roster) by { cases a.is_in_break() }
+  prove identical(a.board, b.board) and identical(a.roster, b.roster) by { cases a.is_in_break() }
   proof_only(a.differs_only_in_opening(b, owner))
 }
 
