@@ -2,6 +2,7 @@
 // A board is only ever replaced whole, so its parts can't get out of step.
 import ./burner { Burner }
 import ./census { GrainArea, rank_grains }
+import ./counter
 import ./flask { Flask }
 import ./grain { Grain }
 import ./grid { Grid, Spot }
@@ -26,6 +27,9 @@ pub fn Board.new(grid: Grid, take burner: Burner, tick: Size) -> Board {
 
 // The board one tick later, in which `seeds` land. Equal grains go by the names on the roster.
 pub fn Board.next(self, seeds: [Grain], roster: Roster) -> Board {
+  proved require every seed in seeds { @flask.grid.has(seed.origin) }
+  claim never panics except [counter.add, counter.tick_after]
+
   var burner = @burner
   burner.wander(@flask.grid, @flask.squares, @flask.next_tick())
   flask = @flask.next(seeds, burner.flame)

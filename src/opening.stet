@@ -87,3 +87,10 @@ pub fn Openings.forget_all(edit self) {
 
   @by_owner = Table()
 }
+
+// The owner has an opening seed waiting in both, whose square and angle may differ.
+pub spec fn Openings.differ_only_for(self, other: Openings, owner: PlayerId) -> Bool {
+  @waiting(owner) is not none
+    and other.waiting(owner) is not none
+    and every id: PlayerId { id == owner or @get(id) == other.get(id) }
+}
