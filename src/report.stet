@@ -102,11 +102,9 @@ fn grains(game: Game) -> Text {
 }
 
 fn pools(game: Game) -> Text {
-  lines = game.board.survey.pools.leaders.map(body => {
-    "at {body.start}: {describe_pool(game, Pool { area: body.area, holder: body.holder })}"
-  })
-
-  ok(game.board.survey.pools.total.with_noun("pool", "pools"), lines)
+  largest = game.board.survey.pools
+  lines = largest.leaders.map(entry => "at {entry.start}: {describe_pool(game, entry.pool)}")
+  ok(largest.total.with_noun("pool", "pools"), lines)
 }
 
 // Lists the leaders, and the viewer too, however far behind.

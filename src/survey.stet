@@ -1,18 +1,22 @@
 // Maps the flask's trapped pools, and works out who holds what.
 import ./burner { Flame }
 import ./flask { Flask }
-import ./flood { Body, find_bodies, is_right_holder }
+import ./flood { find_bodies, is_right_holder }
 import ./grain { PlayerId }
+import ./grid { Spot }
 import ./shortlist { Shortlist }
 import ./territory { Enclosure, ground_held, holds, is_undisputed, owner_at, owns_solid }
 
 pub data Pool { area: Size, holder: PlayerId? }
 
+// A pool, and its first square in reading order.
+pub data PoolAt { start: Spot, pool: Pool }
+
 // Its size doesn't depend on how many pools there are, which the budget for memory relies on.
 pub type Survey {
-  holders: List<PlayerId?>,             // for each square
-  pool_areas: List<u32>,                // for each square, with 0 outside a trapped pool
-  pub readonly pools: Shortlist<Body>,  // the largest first, and then in reading order
+  holders: List<PlayerId?>,               // for each square
+  pool_areas: List<u32>,                  // for each square, with 0 outside a trapped pool
+  pub readonly pools: Shortlist<PoolAt>,  // the largest first, and then in reading order
   pub readonly territories: Map<PlayerId, Int>,
 }
 
@@ -52,7 +56,12 @@ pub fn Survey.new(flask: Flask, flame: Flame) -> Survey {
 
   var trapped = take bodies
   trapped.retain(body => body.is_trapped)
-  pools = shortlist.rank(trapped, pool => pool, (a, b) => a.area > b.area)
+  pools = shortlist.rank(
+    trapped,
+    body => PoolAt { start: body.start, pool: Pool { area: body.area, holder: body.holder } },
+    (a, b) => a.pool.area > b.pool.area,
+  )
+
   Survey { territories: tally(holders), holders, pool_areas, pools }
 }
 

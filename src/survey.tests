@@ -1,7 +1,7 @@
 import random
 import ./burner { far_flame }
 import ./grain { Grain }
-import ./grid { Grid, Spot }
+import ./grid { Grid }
 
 const small: Grid = Grid { width: 16, height: 16 }
 
@@ -29,8 +29,8 @@ test "a pool counts for the player who surrounds it, even with gaps at the corne
   ]))
 
   expect survey.pools.leaders == [
-    Body { start: Spot { x: 7, y: 1 }, area: 4, is_trapped: true, holder: none },
-    Body { start: Spot { x: 1, y: 1 }, area: 2, is_trapped: true, holder: 1 },
+    PoolAt { start: Spot { x: 7, y: 1 }, pool: Pool { area: 4, holder: none } },
+    PoolAt { start: Spot { x: 1, y: 1 }, pool: Pool { area: 2, holder: 1 } },
   ]
   expect survey.territory(1) == 7 + 2
   expect survey.territory(2) == 7
@@ -54,7 +54,7 @@ test "liquid that the flame touches is free, whoever surrounds it" {
 
 test "a rival's seed in a pool spoils it" {
   survey = surveyed(drawn([".111.", "1.2.1", "1...1", ".111."]))
-  expect survey.pools.leaders.map(pool => (pool.area, pool.holder)) == [(5, none)]
+  expect survey.pools.leaders.map(entry => entry.pool) == [Pool { area: 5, holder: none }]
 }
 
 // The marks that can be reached from a square through liquid, with '#' for the glass.
