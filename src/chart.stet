@@ -2,6 +2,7 @@
 import ./game { Game }
 import ./grain { Grain, PlayerId }
 import ./grid { Grid, Length, Spot, max_length }
+import ./shortlist { max_listed }
 import ./square { degree }
 
 const max_rows = 24
@@ -16,6 +17,9 @@ const blank: u8 = '.'
 
 // The largest grains' marks, in order.
 pub const grain_marks = "ABCDEFGHIJKLMNOPQRST"
+
+// Every grain that's listed has a mark.
+claim grain_marks.size >= max_listed
 
 pub table Layer | legend: Str {
   owners        | "# yours  + your pool  A rival  a its pool  : shared  * burner  ~ warm  . cool"

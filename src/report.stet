@@ -6,10 +6,9 @@ import ./game { Game, Refusal }
 import ./grain { Grain, PlayerId }
 import ./grid { Spot }
 import ./results { RoundResult }
+import ./shortlist
 import ./square { degree, freezing_point }
 import ./survey { Pool }
-
-const max_listed = 20
 
 // A reply is some indented lines of detail, and then one line that begins with "ok" or "no".
 pub fn ok(summary: Str, details: [Text] = []) -> Text {
@@ -114,8 +113,9 @@ fn places(
   describe: fn(PlayerId) -> Text fails Refusal,
 ) -> List<Text> {
   var lines = List<Text>()
-  for place, id in ranking {
-    if place < max_listed or id == viewer { lines.push("{place + 1}. {describe(id)}") }
+  for place, id in shortlist.top_of(ranking).leaders { lines.push("{place + 1}. {describe(id)}") }
+  if viewer is some(id) and ranking.find(id) is some(place) and place >= lines.size {
+    lines.push("{place + 1}. {describe(id)}")
   }
 
   lines

@@ -45,6 +45,15 @@ test "a player who is far behind still sees their own place" {
   expect lines[20] == "  31. zoe has 0 points and holds 0 squares"
 }
 
+test "a player in 20th or 21st place is listed just once" {
+  var game = new_game()
+  ids = List.filled_by(22, i => game.enter("p{10 + i}"))
+  place = each(20, 21)
+  lines = answer(game, :scores, ids[place - 1]).lines().map(line => copy line)
+  expect lines.size == place + 1
+  expect lines[place - 1].starts_with("  {place}. p{9 + place} ")
+}
+
 test "a pool is listed, and can be probed" {
   var game = new_game()
   for i, (x, y) in [(4, 3), (5, 4), (4, 5), (3, 4)] { game.toss(game.enter("p{i}"), x, y) }

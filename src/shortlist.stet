@@ -1,10 +1,16 @@
-// The first 20 of a ranking. A flask can hold a million grains, and players are shown only these.
+// The first 20 of a ranking, which is all that players are shown of grains, pools, scores or wins.
 
-const max_listed = 20
+pub const max_listed = 20
 
 pub data Shortlist<T> { leaders: List<T> = [], total: Size = 0 }
 
-// Ranks an item for each candidate, without holding them all at once.
+// For a ranking that's already in order.
+pub fn top_of<T: Copy + Owned>(ranking: [T]) -> Shortlist<T> {
+  Shortlist { leaders: ranking.first_items(max_listed), total: ranking.size }
+}
+
+// Ranks an item for each candidate, without holding them all at once. A flask can have a million
+// grains.
 pub fn rank<C, T: Owned>(
   candidates: [C],
   item_of: fn(C) -> T,
@@ -26,6 +32,8 @@ pub fn rank<C, T: Owned>(
 
 test "the leaders are the first 20 of a stable sort" (numbers: [u8]) {
   all = numbers + numbers + numbers
-  expect rank(all, number => number, (a, b) => a / 16 < b / 16).leaders
-    == all.sorted_by(number => number / 16).first_items(20)
+  in_order = all.sorted_by(number => number / 16)
+  ranked = rank(all, number => number, (a, b) => a / 16 < b / 16)
+  expect ranked.leaders == in_order.first_items(20)
+  expect top_of(in_order) == ranked
 }
