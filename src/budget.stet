@@ -5,8 +5,11 @@ import ./grid { Grid }
 
 const megabyte = 1 << 20
 
-// A tick holds the old flask and its survey until the new ones are committed.
-const per_square = 2 * 78
+// The most that a Board takes for each square. game.tests holds it to this, in crowded flasks.
+pub const board_bytes_per_square = 78
+
+// A tick holds the old board until the new one is committed.
+const per_square = 2 * board_bytes_per_square
 
 // 10,000 players with their keys, opening seeds and territories, and a tick's draft of them all.
 const for_roster = 8 * megabyte
@@ -29,17 +32,19 @@ const per_share = per_connection + addresses_per_connection * per_address
 // of their own.
 pub data Budget { limit: Size, connections: Int, addresses: Int }
 
+// Past three quarters of the limit, shared_state starts to refuse changes. The last quarter is for
+// the lists that a tick or a reply makes and frees again, which take up to 64 bytes a square.
+fn usable_part(limit: Size) -> Int { limit / 4 * 3 }
+
 fn for_game(grid: Grid) -> Int { grid.area() * per_square + for_roster + for_listener }
 
 pub fn least_megabytes(grid: Grid) -> Int {
   claim result <= 256
   claim if grid.area() <= 360 * 240 { result <= 64 }
 
-  (for_game(grid) + min_connections * per_share).ceil_div(megabyte / 4 * 3)
+  (for_game(grid) + min_connections * per_share).ceil_div(usable_part(megabyte))
 }
 
-// Past three quarters of the limit, shared_state starts to refuse changes. The last quarter is for
-// the lists that a tick or a reply makes and frees again, which take up to 64 bytes a square.
 pub fn plan(grid: Grid, limit: Size) -> Budget? {
   claim (result is not none) == (limit >= least_megabytes(grid) * (1 << 20))
   claim if result is some(budget) {
@@ -48,7 +53,7 @@ pub fn plan(grid: Grid, limit: Size) -> Budget? {
   }
 
   if limit < least_megabytes(grid) * megabyte { return none }
-  connections = (limit / 4 * 3 - for_game(grid)) / per_share
+  connections = (usable_part(limit) - for_game(grid)) / per_share
   Budget {
     limit,
     connections,

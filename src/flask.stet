@@ -122,7 +122,8 @@ spec fn Flask.melts(self, solidified: [Square], flame: Flame, at: Int) -> Bool {
 pub fn Flask.next(self, seeds: [Grain], flame: Flame) -> Flask {
   require seeds.all(seed => @grid.has(seed.origin))
 
-  // Solid keeps its grain, and so its owner, unless the flame melts it.
+  // Solid keeps its grain, and so its owner, unless the flame melts it. The next claim implies
+  // this, but only while `melts` is right. This one stands alone, and would catch a slip there.
   claim every at, square in @squares {
     if square.is_solid() {
       result.squares[at].grain() == square.grain()

@@ -1,5 +1,6 @@
 import bytes
 import random
+import ./budget { board_bytes_per_square }
 import ./grain { Angle }
 import ./report
 import ./flood
@@ -314,7 +315,7 @@ type Percent = Int where 0 <= it <= 100
 
 // With 100 and 0 the flask is a chessboard, which has the most pools. With 100 and 100, every
 // square is a grain.
-test "what's kept of a flask takes 78 bytes a square at most, however crowded it is" (
+test "what's kept of a flask fits its budget for each square, however crowded it is" (
   on_dark: Percent,
   on_light: Percent,
   luck: u8,
@@ -332,5 +333,5 @@ test "what's kept of a flask takes 78 bytes a square at most, however crowded it
   game.advance()
   kept = size_of(game.board)
   for_players = size_of(game.board.survey.territories)  // The roster's limit bounds this.
-  expect kept - for_players <= 78 * grid.area()
+  expect kept - for_players <= board_bytes_per_square * grid.area()
 }
