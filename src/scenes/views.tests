@@ -1,10 +1,12 @@
 // What status, the maps and the lists show.
-import server/scenarios
+import server/scenarios { wait }
 import ./helpers {
   already_received, ask, join, send_drop, wait_for_tick, with_options, with_slow_clock,
 }
 
 with scenarios
+
+const readme: [u8] = embed "../../README.md"
 
 // How many characters of a map's rows are the viewer's own solid.
 fn own_marks(map: Str) -> Int {
@@ -70,5 +72,21 @@ test "a player's equal grains are listed by where their seeds fell" {
         C ann's grain from 30,20 at angle 0: 5 squares
       ok 3 grains
       """
+  })
+}
+
+test "README.md's example runs as shown" {
+  set_time_limit(120s)
+  with_options("--luck 1 --tick 10s", () => {
+    _ = join("ann")
+    wait_for_tick(9)
+    send_drop("ann", "90 80 30")
+    wait_for_tick(10)
+    expect readme.contains("`{already_received("ann")}`")
+
+    wait(10m - 10s)
+    wait_for_tick(70)
+    lines = ask("ann", "watch map 90 80").lines().map(line => "    {line}\n")
+    expect readme.contains("\n\n{lines.join("")}\n")
   })
 }
