@@ -63,7 +63,8 @@ pub fn ticks_ignore_keys(edit a: Game, edit b: Game) -> ProofOnly<Bool> fails no
   prove a.stage() == b.stage()
 
   // Without these cases, only the longer search finds the proof.
-  prove a.differs_only_in_keys(b) by { cases was_break }
+  prove if was_break { a.differs_only_in_keys(b) }
+  prove if not was_break { a.differs_only_in_keys(b) }
   proof_only(a.differs_only_in_keys(b))
 }
 
