@@ -245,6 +245,8 @@ pub fn Game.forget_drop(edit self, id: DropId) {
     @drops.get(other) == if other == id { none } else { (old @drops).get(other) }
   }
 
+  claim identical(@openings, old @openings)
+
   @drops.remove(id)
 }
 
